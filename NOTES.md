@@ -1,0 +1,22 @@
+# Notes
+
+## Open questions
+- **Should a run with one peak, or with a peak for every point, be able to win the suggestion?**
+  SPEC.md says "the longest tested run", so today every run counts, even one with no peaks because
+  nothing settled. A sweep that goes far past the last merge therefore suggests a single peak.
+- **How long is a run?** It's the number of tested widths in it, and not the distance between them.
+  The narrowest of equally long runs wins, and its middle width is suggested (the lower of two).
+- **Does each width of a sweep start again from the points?** No. The peaks of one width climb on at
+  the next and bring their members, so that the record is one of merges only. A point near a border
+  can therefore be in another group than it would be if that width were used alone.
+
+## Rules that must always hold
+1. Every point ends at exactly one peak or is listed as unsettled.
+2. No weight is lost or made up: a peak weighs what its members do, and the peaks and the unsettled
+   points together weigh what went in.
+3. Values just either side of a wraparound count as close.
+4. A peak is a place where the density is highest locally, and its members are the points that climb
+   there. The grid never hides a neighbor.
+5. As the width grows, points that share a peak stay together, and a peak's range is exactly the
+   tested widths at which it's found.
+6. The suggested width comes from the longest tested run with an unchanged peak count.
