@@ -1,0 +1,127 @@
+// Finds the sites near a place without looking at all of them.
+//
+// The sites are sorted by their cell on the first axis, then by that on the second, and so on, so
+// the sites of a cell are a range of indexes. Empty cells take no memory and are never visited,
+// which keeps far outliers and many axes cheap.
+
+// Places are measured in widths. This is a power of two, so dividing by it doesn't round.
+const cell_side = 2.0
+
+// Looking at this many sites costs less than narrowing them down on another axis.
+const few_sites = 32
+
+pub data Site { place: List<F64>, weight: Int }
+
+// The sites from index `start` up to `end`, and a lower bound on their squared distance.
+pub data Span { start: Size, end: Size, squared_gap: F64 }
+
+pub type Grid {
+  // Each axis has a column, so that a loop over a span reads neighboring memory.
+  pub readonly columns: List<List<F64>>,
+  pub readonly weights: List<F64>,
+  // The index that each site had in the list that the grid was made from.
+  pub readonly origins: List<Size>,
+}
+
+pub fn Grid.new(sites: [Site], dimensions: Size) -> Grid {
+  origins = order_by_cell(sites, cell_side)
+  Grid {
+    columns: List.filled_by(dimensions, axis => origins.map(index => sites[index].place[axis])),
+    weights: origins.map(index => F64(sites[index].weight)),
+    origins,
+  }
+}
+
+// Returns spans that don't overlap, and that hold every site closer than `radius` to the place.
+// They may hold other sites too.
+pub fn Grid.spans_near(self, place: [F64], radius: F64) -> List<Span> {
+  var spans: List<Span> = [Span { start: 0, end: @weights.size, squared_gap: 0.0 }]
+  for axis, column in @columns {
+    var narrowed = List<Span>()
+    for span in spans {
+      if span.end - span.start <= few_sites {
+        narrowed.push(span)
+        continue
+      }
+
+      inside = trim(span, column, place[axis], radius)
+      if axis == @columns.size - 1 {
+        narrowed.push(inside)
+      } else {
+        split_by_cell(inside, column, place[axis], edit narrowed)
+      }
+    }
+
+    spans = narrowed
+  }
+
+  spans
+}
+
+// Returns the original index of each site that's closer than `radius` to the place.
+pub fn Grid.neighbors(self, place: [F64], radius: F64) -> List<Size> {
+  var found = List<Size>()
+  for span in @spans_near(place, radius) {
+    for site in span.start..span.end {
+      var squared_distance = 0.0
+      for axis, column in @columns { squared_distance += squared(column[site] - place[axis]) }
+      if squared_distance < squared(radius) { found.push(@origins[site]) }
+    }
+  }
+
+  found
+}
+
+// Drops the cells at either end of a span that are too far from x on the column's axis.
+fn trim(span: Span, column: [F64], x: F64, radius: F64) -> Span {
+  // Rounding can take the gap just past the radius.
+  slack = max(squared(radius) - span.squared_gap, 0.0).sqrt()
+  first_cell = cell_of(x - slack, cell_side)
+  last_cell = cell_of(x + slack, cell_side)
+  values = column[span.start..span.end]
+  Span {
+    ..span,
+    start: span.start + values.partition_point(value => cell_of(value, cell_side) < first_cell),
+    end: span.start + values.partition_point(value => cell_of(value, cell_side) <= last_cell),
+  }
+}
+
+// Adds a span for each occupied cell on the column's axis.
+fn split_by_cell(span: Span, column: [F64], x: F64, edit parts: List<Span>) {
+  var start = span.start
+  while start < span.end {
+    decreases span.end - start
+
+    cell = cell_of(column[start], cell_side)
+    later = column[start + 1..span.end]
+    end = start + 1 + later.partition_point(value => cell_of(value, cell_side) <= cell)
+    gap = max(max(cell * cell_side - x, x - (cell + 1.0) * cell_side), 0.0)
+    parts.push(Span { start, end, squared_gap: span.squared_gap + squared(gap) })
+    start = end
+  }
+}
+
+// Ties are broken by place and weight, so that no sum depends on the order of the input.
+fn order_by_cell(sites: [Site], side: F64) -> List<Size> {
+  var order = List<Size>.filled_by(sites.size, index => index)
+  order.sort_with((a, b) => comes_before(sites[a], sites[b], side))
+  order
+}
+
+fn comes_before(a: Site, b: Site, side: F64) -> Bool {
+  for axis, x in a.place {
+    (cell, other_cell) = (cell_of(x, side), cell_of(b.place[axis], side))
+    if cell != other_cell { return cell < other_cell }
+  }
+
+  for axis, x in a.place {
+    if x != b.place[axis] { return x < b.place[axis] }
+  }
+
+  a.weight < b.weight
+}
+
+// A cell's number stays a float, since a far outlier's may not fit in an Int.
+fn cell_of(x: F64, side: F64) -> F64 { (x / side).floor() }
+
+fn squared(x: F64) -> F64 { x * x }
