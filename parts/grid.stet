@@ -101,6 +101,44 @@ fn split_by_cell(span: Span, column: [F64], x: F64, edit parts: List<Span>) {
   }
 }
 
+// Sites that stand in for others, and the index of the one that stands in for each.
+pub data Pools { sites: List<Site>, pool_of: List<Size> }
+
+// Replaces the sites in each cell of the given side by one at their center of weight. With no side,
+// it only joins sites that are at the very same place.
+pub fn pool(sites: [Site], side: F64?) -> Pools {
+  var pools = Pools { sites: [], pool_of: List.filled(sites.size, 0) }
+  order = order_by_cell(sites, side else cell_side)
+  for position, index in order {
+    site = sites[index]
+    if position > 0 and share_a_pool(sites[order[position - 1]], site, side) {
+      pools.sites[pools.sites.size - 1].absorb(site)
+    } else {
+      pools.sites.push(site)
+    }
+
+    pools.pool_of[index] = pools.sites.size - 1
+  }
+
+  pools
+}
+
+fn share_a_pool(a: Site, b: Site, side: F64?) -> Bool {
+  size = side else return a.place == b.place
+  for axis, x in a.place {
+    if cell_of(x, size) != cell_of(b.place[axis], size) { return false }
+  }
+
+  true
+}
+
+fn Site.absorb(edit self, other: Site) {
+  if other.weight == 0 { return }
+  @weight += other.weight
+  share = F64(other.weight) / F64(@weight)
+  for axis, edit x in @place { x += (other.place[axis] - x) * share }
+}
+
 // Ties are broken by place and weight, so that no sum depends on the order of the input.
 fn order_by_cell(sites: [Site], side: F64) -> List<Size> {
   var order = List<Size>.filled_by(sites.size, index => index)

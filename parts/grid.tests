@@ -44,3 +44,19 @@ test "sites far beyond the range of an Int are told apart" {
 test "an empty grid has no neighbors" {
   expect Grid.new([], 2).neighbors([0.0, 0.0], 4.0).is_empty()
 }
+
+fn on_a_line(sites: [(F64, Int)]) -> List<Site> {
+  sites.map(((x, weight)) => Site { place: [x], weight })
+}
+
+test "with no side, only sites at the same place are pooled" {
+  pools = pool(on_a_line([(0.3, 1), (0.30001, 2), (0.3, 4)]), none)
+  expect pools.sites == on_a_line([(0.3, 5), (0.30001, 2)])
+  expect pools.pool_of == [0, 1, 0]
+}
+
+test "a cell's sites are pooled at their center of weight" {
+  pools = pool(on_a_line([(1.0, 1), (0.0, 1), (0.5, 3), (0.9, 0), (-0.5, 0), (-0.25, 0)]), 1.0)
+  expect pools.sites == on_a_line([(-0.5, 0), (0.375, 4), (1.0, 1)])
+  expect pools.pool_of == [2, 1, 1, 1, 0, 0]
+}
