@@ -20,3 +20,12 @@
 5. As the width grows, points that share a peak stay together, and a peak's range is exactly the
    tested widths at which it's found.
 6. The suggested width comes from the longest tested run with an unchanged peak count.
+
+## Other rules
+- Tops that are less than half a width apart, directly or through a chain, are one peak, at the
+  densest of them. So a flat ridge is one peak, and where on the ridge it's reported is arbitrary.
+- Equally heavy peaks come in an order that depends on their positions, and not on the input's order.
+- On a straight axis, a peak is never outside the range of the points.
+- A point of weight 0 with no weight in reach is unsettled.
+- A call fails with `out_of_scale` if a value is over 1e300 widths from 0, or if a unit times the
+  width overflows or underflows.

@@ -1,0 +1,24 @@
+// Why an input was refused. Each number is an index into the points or the axes.
+
+pub type Problem =
+  | bad_axis(Size)
+  | bad_width(F64)
+  | wrong_dimensions(Size)
+  | not_finite(Size)
+  | negative_weight(Size)
+  | too_heavy
+  | out_of_scale(Size)
+
+pub Problem is Shown {
+  fn text(self) -> Text {
+    match self {
+      :bad_axis(axis) => "axis {axis} needs a finite unit above 0"
+      :bad_width(width) => "a width has to be finite and above 0, which {width} isn't"
+      :wrong_dimensions(point) => "point {point} doesn't have one number for each axis"
+      :not_finite(point) => "point {point} has a number that isn't finite"
+      :negative_weight(point) => "point {point} has a negative weight"
+      :too_heavy => "the total weight doesn't fit in an Int"
+      :out_of_scale(axis) => "axis {axis} is too large or too small to measure in widths"
+    }
+  }
+}

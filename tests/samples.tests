@@ -1,0 +1,29 @@
+// Helpers that the other tests share.
+
+import meanshift { Axis, Grouping, Point }
+import random
+
+pub const line: List<Axis> = [Axis.straight()]
+pub const plane: List<Axis> = [Axis.straight(), Axis.straight()]
+
+pub fn at(xs: [F64]) -> List<Point> { xs.map(x => Point { position: [x] }) }
+
+pub fn weighted(pairs: [(F64, Int)]) -> List<Point> {
+  pairs.map(((x, weight)) => Point { position: [x], weight })
+}
+
+pub fn members(grouping: Grouping) -> List<List<Size>> { grouping.peaks.map(peak => peak.members) }
+
+// The first number of each peak's position, to two places.
+pub fn spots(grouping: Grouping) -> List<F64> {
+  grouping.peaks.map(peak => peak.position[0].round_to(2))
+}
+
+// Three clumps that may overlap, around centers from 0 to 12.
+pub fn clumps(seed: u32, dimensions: Size, count: Size) -> List<Point> {
+  var rng = random.new(seed)
+  centers = List.filled_by(3, _ => List.filled_by(dimensions, _ => rng.float() * 12.0))
+  List.filled_by(count, index => {
+    Point { position: centers[index % 3].map(x => x + rng.normal()), weight: 1 + rng.below(5) }
+  })
+}
