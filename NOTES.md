@@ -29,3 +29,4 @@
 - A point of weight 0 with no weight in reach is unsettled.
 - A call fails with `out_of_scale` if a value is over 1e300 widths from 0, or if a unit times the
   width overflows or underflows.
+- A point that's balanced in a valley or on a saddle is nudged, always the same way, and climbs on.

@@ -1,9 +1,9 @@
 fn top(x: F64, density: F64) -> Top { Top { place: [x], density } }
 
 test "a chain of close tops becomes its densest one" {
-  joined = join_close([top(0.0, 1.0), top(1.3, 9.0), top(0.8, 3.0), top(0.4, 2.0)])
-  expect joined.tops == [top(0.8, 3.0), top(1.3, 9.0)]
-  expect joined.reached == [0, 1, 0, 0]
+  (peaks, peak_of) = join_close([top(0.0, 1.0), top(1.3, 9.0), top(0.8, 3.0), top(0.4, 2.0)])
+  expect peaks == [top(0.8, 3.0), top(1.3, 9.0)]
+  expect peak_of == [0, 1, 0, 0]
 }
 
 test "each start is told which peak it reached, if any" {

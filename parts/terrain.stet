@@ -13,6 +13,12 @@ const reach = 4.0
 // A climb has settled when a step moves it less than this.
 const settled_step = 1e-4
 
+// A resting place is tested by climbing again from this far away.
+const nudge_length = 1.0 / 32.0
+
+// It passes if that climb stays within this distance.
+const escape_distance = 0.25
+
 // A span is read this many sites at a time, so that the scratch space stays in the cache.
 const batch_size = 256
 
@@ -20,6 +26,8 @@ pub type Terrain { grid: Grid }
 
 // Where a climb stopped. It isn't settled if it ran out of steps, or if nothing pulled on it.
 pub data Climb { place: List<F64>, is_settled: Bool }
+
+pub data Top { place: List<F64>, density: F64 }
 
 pub fn Terrain.new(sites: [Site], dimensions: Size) -> Terrain {
   Terrain { grid: Grid.new(sites, dimensions) }
@@ -38,7 +46,33 @@ pub fn Terrain.climb(self, start: [F64], max_steps: Int) -> Climb {
   Climb { place, is_settled: false }
 }
 
-pub fn Terrain.density(self, place: [F64]) -> F64 {
+// Returns the top that a resting place belongs to, or none if the steps run out on the way there.
+//
+// The pulls also balance in a valley or on a saddle, and symmetric data, such as whole numbers,
+// often puts a point exactly there. A nudge tells those from a top, since only at a top does it
+// come back.
+pub fn Terrain.top_from(self, rest: [F64], max_steps: Int) -> Top? {
+  var top = Top { place: rest, density: @density(rest) }
+  for _ in 0..max_steps {
+    probe = @climb(nudged(top.place), max_steps)
+    if distance(probe.place, top.place) < escape_distance { return top }
+    if not probe.is_settled { return none }
+    density = @density(probe.place)
+    if density <= top.density { return top }
+    top = Top { place: probe.place, density }
+  }
+
+  none
+}
+
+// The direction is along no axis or diagonal, since data is often symmetric about those.
+fn nudged(place: [F64]) -> List<F64> {
+  direction = List.filled_by(place.size, axis => F64(axis + 2).sqrt().sin())
+  length = math.dot(direction, direction).sqrt()
+  List.filled_by(place.size, axis => place[axis] + direction[axis] / length * nudge_length)
+}
+
+fn Terrain.density(self, place: [F64]) -> F64 {
   var density = 0.0, scratch = List.filled(batch_size, 0.0)
   @each_batch_near(place, edit scratch, (start, edit squared_distances) => {
     weights = @grid.weights[start..start + squared_distances.size]

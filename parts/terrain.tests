@@ -39,3 +39,13 @@ test "no step goes downhill" (seed: u32) {
     place = next
   }
 }
+
+test "a top is kept as it is, however few steps there are" {
+  expect line_of([(0.3, 2)]).top_from([0.3], 1) == Top { place: [0.3], density: 2.0 }
+}
+
+test "leaving a valley takes steps, and there's no top if they run out" {
+  valley = line_of([(-1.5, 1), (1.5, 1)])
+  expect valley.top_from([0.0], 3) is none
+  expect valley.top_from([0.0], 100) is some(top) and top.place[0].is_near(1.5, 0.01)
+}

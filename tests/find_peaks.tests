@@ -99,3 +99,20 @@ test "a width that floats can't measure the points in is refused" {
   expect find_peaks([Axis.straight(1e200)], at([1.0]), 1e200) fails :out_of_scale(0)
   expect find_peaks([Axis.straight(1e-200)], at([0.0]), 1e-200) fails :out_of_scale(0)
 }
+
+test "a point that's balanced in a valley isn't a peak" {
+  found = find_peaks(line, weighted([(0.0, 100), (2.0, 1), (4.0, 100)]), 1.0)
+  expect found.peaks.map(peak => peak.weight) == [101, 100]
+}
+
+test "points that climb to a saddle go on to a peak" {
+  (x, y) = each((1.0, 0.0), (0.0, 1.0), (0.7, 0.7), (0.7, -0.7))
+  points = [
+    Point { position: [2.0 * x, 2.0 * y], weight: 100 },
+    Point { position: [-2.0 * x, -2.0 * y], weight: 100 },
+    Point { position: [-y, x] },
+    Point { position: [y, -x] },
+  ]
+
+  expect find_peaks(plane, points, 1.0).peaks.map(peak => peak.weight) == [102, 100]
+}
