@@ -41,15 +41,18 @@ pub fn find_peaks(
   scaled = space.Space.new(axes, points, width)
   sites = points.map(point => Site { place: scaled.place_of(point.position), weight: point.weight })
   pools = grid.pool(sites, none)
-  ascent =
-    summits.ascend(Terrain.new(pools.sites, scaled.dimensions()), pools.sites, options.max_steps)
+  ascent = summits.ascend(
+    Terrain.new(pools.sites, scaled.dimensions, scaled.circles()),
+    pools.sites,
+    options.max_steps,
+  )
   found =
     ascent.tops.map(top => Summit { position: scaled.position_of(top.place), density: top.density })
   grouping.tally(points, width, found, pools.pool_of.map(start => ascent.reached[start]))
 }
 
 fn check_width(width: F64) fails Problem {
-  if not (width.is_finite() and width > 0.0) { fail :bad_width(width) }
+  if not space.is_positive(width) { fail :bad_width(width) }
 }
 
 fn check_points(axes: [Axis], points: [Point]) fails Problem {

@@ -12,7 +12,8 @@ pub type Problem =
 pub Problem is Shown {
   fn text(self) -> Text {
     match self {
-      :bad_axis(axis) => "axis {axis} needs a finite unit above 0"
+      :bad_axis(axis) =>
+        "axis {axis} needs a finite unit above 0, and if it wraps, a low below its high"
       :bad_width(width) => "a width has to be finite and above 0, which {width} isn't"
       :wrong_dimensions(point) => "point {point} doesn't have one number for each axis"
       :not_finite(point) => "point {point} has a number that isn't finite"

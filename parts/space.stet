@@ -1,59 +1,120 @@
 // Converts between the caller's positions and the places that climbs use, which are in widths.
+//
+// A wrapping axis is bent into a circle, and takes two of a place's numbers. So it has no seam, and
+// neither the grid nor a distance needs a case for one.
 
+import math { tau }
 import ./grouping { Point }
 import ./problem { Problem }
+import ./terrain { Circle }
 
 // This leaves a place room to be divided by a cell's side without overflow.
 const farthest_place = 1e300
 
-pub type Axis { unit: F64 }
+// On a circle that's more widths around than this, rounding alone could keep a climb from settling.
+const longest_circle = 1e12
+
+pub type Axis { unit: F64, cycle: Interval? }
+
+data Interval { low: F64, high: F64 }
 
 // An axis such as a distance or a color channel. A difference of `unit` on it counts as a distance
 // of 1, so axes that measure different things can share one width.
-pub fn Axis.straight(unit: F64 = 1.0) -> Axis { Axis { unit } }
+pub fn Axis.straight(unit: F64 = 1.0) -> Axis { Axis { unit, cycle: none } }
 
-pub fn Axis.is_valid(self) -> Bool { @unit.is_finite() and @unit > 0.0 }
+// An axis on which `high` is the same as `low`, such as hours from 0 to 24. A point may have any
+// value on it, so 25 means 1. A peak is at least `low` and less than `high`.
+pub fn Axis.wrapping(low: F64, high: F64, unit: F64 = 1.0) -> Axis {
+  Axis { unit, cycle: Interval { low, high } }
+}
 
-// An axis at one width. `scale` is the length of that width on it, and the points lie from `low` to
-// `high`.
-data Ruler { scale: F64, low: F64, high: F64 }
+pub fn Axis.is_valid(self) -> Bool {
+  if @cycle is some(cycle) and not is_positive(cycle.length()) { return false }
+  is_positive(@unit)
+}
 
-pub type Space { rulers: List<Ruler> }
+pub fn is_positive(x: F64) -> Bool { x.is_finite() and x > 0.0 }
+
+fn Interval.length(self) -> F64 { @high - @low }
+
+fn Interval.angle_of(self, value: F64) -> F64 {
+  // Each is reduced first, since their plain difference could overflow or lose the fraction.
+  (value.floor_mod(@length()) - @low.floor_mod(@length())) / @length() * tau
+}
+
+fn Interval.value_at(self, angle: F64) -> F64 {
+  value = @low + (angle / tau).floor_mod(1.0) * @length()
+  if value < @high { value } else { @low }
+}
+
+// How one axis is laid out in a place, at one width.
+type Ruler = line(Line) | ring(Interval, Circle)
+
+// `scale` is the length of a width on the axis, and `extent` covers the points.
+data Line { index: Size, scale: F64, extent: Interval }
+
+pub type Space {
+  rulers: List<Ruler>,
+  // How many numbers a place has.
+  pub readonly dimensions: Size,
+}
 
 // The axes have to be valid, and each point needs a finite number for each of them.
 pub fn Space.new(axes: [Axis], points: [Point], width: F64) -> Space fails Problem {
-  var rulers = List<Ruler>()
+  var rulers = List<Ruler>(), dimensions = 0
   for index, axis in axes {
-    var ruler = Ruler { scale: axis.unit * width, low: F64.infinity(), high: -F64.infinity() }
-    for point in points {
-      ruler.low = min(ruler.low, point.position[index])
-      ruler.high = max(ruler.high, point.position[index])
+    scale = axis.unit * width
+    if not F64.smallest_normal() <= scale <= F64.max_value() { fail :out_of_scale(index) }
+    if axis.cycle is some(cycle) {
+      around = cycle.length() / scale
+      if not 1.0 / farthest_place <= around <= longest_circle { fail :out_of_scale(index) }
+      rulers.push(:ring(cycle, Circle { index: dimensions, radius: around / tau }))
+      dimensions += 2
+    } else {
+      extent = extent_of(points, index)
+      if max(-extent.low, extent.high) / scale > farthest_place { fail :out_of_scale(index) }
+      rulers.push(:line(Line { index: dimensions, scale, extent }))
+      dimensions += 1
     }
-
-    if not points.is_empty() and not ruler.fits() { fail :out_of_scale(index) }
-    rulers.push(ruler)
   }
 
-  Space { rulers }
+  Space { rulers, dimensions }
 }
 
-fn Ruler.fits(self) -> Bool {
-  F64.smallest_normal() <= @scale <= F64.max_value()
-    and max(@low.abs(), @high.abs()) / @scale <= farthest_place
+fn extent_of(points: [Point], axis: Size) -> Interval {
+  var extent = Interval { low: F64.infinity(), high: -F64.infinity() }
+  for point in points {
+    extent.low = min(extent.low, point.position[axis])
+    extent.high = max(extent.high, point.position[axis])
+  }
+
+  extent
 }
 
-// How many numbers a place has.
-pub fn Space.dimensions(self) -> Size { @rulers.size }
+pub fn Space.circles(self) -> List<Circle> {
+  @rulers.filter_map(ruler => if ruler is :ring(_, circle) { circle } else { none })
+}
 
 pub fn Space.place_of(self, position: [F64]) -> List<F64> {
-  List.filled_by(@rulers.size, axis => position[axis] / @rulers[axis].scale)
+  var place = List.filled(@dimensions, 0.0)
+  for axis, ruler in @rulers {
+    match ruler {
+      :line(line) => place[line.index] = position[axis] / line.scale
+      :ring(cycle, circle) => {
+        angle = cycle.angle_of(position[axis])
+        place[circle.index] = circle.radius * angle.cos()
+        place[circle.index + 1] = circle.radius * angle.sin()
+      }
+    }
+  }
+
+  place
 }
 
 pub fn Space.position_of(self, place: [F64]) -> List<F64> {
-  List.filled_by(@rulers.size, axis => {
-    ruler = @rulers[axis]
-
+  @rulers.map(ruler => match ruler {
     // An average lies among the points, but rounding could turn a color's 255 into a little more.
-    (place[axis] * ruler.scale).clamp(ruler.low, ruler.high)
+    :line(line) => (place[line.index] * line.scale).clamp(line.extent.low, line.extent.high)
+    :ring(cycle, circle) => cycle.value_at(place[circle.index + 1].atan2(place[circle.index]))
   })
 }

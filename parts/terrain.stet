@@ -16,28 +16,31 @@ const settled_step = 1e-4
 // A resting place is tested by climbing again from this far away.
 const nudge_length = 1.0 / 32.0
 
-// It passes if that climb stays within this distance.
-const escape_distance = 0.25
+// A climb that ends within this distance of the resting place has come back to it.
+const return_distance = nudge_length / 4.0
 
 // A span is read this many sites at a time, so that the scratch space stays in the cache.
 const batch_size = 256
 
-pub type Terrain { grid: Grid }
+// The numbers at `index` and the next index of a place have to lie on a circle around the origin.
+pub data Circle { index: Size, radius: F64 }
+
+pub type Terrain { grid: Grid, circles: List<Circle> }
 
 // Where a climb stopped. It isn't settled if it ran out of steps, or if nothing pulled on it.
 pub data Climb { place: List<F64>, is_settled: Bool }
 
 pub data Top { place: List<F64>, density: F64 }
 
-pub fn Terrain.new(sites: [Site], dimensions: Size) -> Terrain {
-  Terrain { grid: Grid.new(sites, dimensions) }
+pub fn Terrain.new(sites: [Site], dimensions: Size, circles: [Circle] = []) -> Terrain {
+  Terrain { grid: Grid.new(sites, dimensions), circles }
 }
 
 // Moves to the weighted average of the surroundings, again and again, until that changes little.
 pub fn Terrain.climb(self, start: [F64], max_steps: Int) -> Climb {
   var place = copy start, scratch = List.filled(batch_size, 0.0)
   for _ in 0..max_steps {
-    next = @mean_around(place, edit scratch) else break
+    next = @step(place, edit scratch) else break
     is_settled = distance(place, next) < settled_step
     place = next
     if is_settled { return Climb { place, is_settled } }
@@ -46,30 +49,60 @@ pub fn Terrain.climb(self, start: [F64], max_steps: Int) -> Climb {
   Climb { place, is_settled: false }
 }
 
+// Returns none if no weight is in reach.
+fn Terrain.step(self, place: [F64], edit scratch: [F64]) -> List<F64>? {
+  var next = try @mean_around(place, edit scratch)
+  for circle in @circles { circle.project(edit next) }
+  next
+}
+
+// An average of places on a circle lies inside it, so this moves one straight out to the rim.
+fn Circle.project(self, edit place: [F64]) {
+  length = place[@index].hypot(place[@index + 1])
+
+  // The center has no nearest place on the rim. The pulls cancel there, so any angle is as good.
+  if length == 0.0 {
+    place[@index] = @radius
+    return
+  }
+
+  for edit x in place[@index..@index + 2] { x = x / length * @radius }
+}
+
 // Returns the top that a resting place belongs to, or none if the steps run out on the way there.
 //
-// The pulls also balance in a valley or on a saddle, and symmetric data, such as whole numbers,
-// often puts a point exactly there. A nudge tells those from a top, since only at a top does it
-// come back.
+// A climb also comes to rest on a nearly level shoulder, and in a valley or on a saddle, where
+// symmetric data such as whole numbers often puts a point. A nudge tells those from a top, since
+// from them it leads somewhere higher.
 pub fn Terrain.top_from(self, rest: [F64], max_steps: Int) -> Top? {
   var top = Top { place: rest, density: @density(rest) }
   for _ in 0..max_steps {
-    probe = @climb(nudged(top.place), max_steps)
-    if distance(probe.place, top.place) < escape_distance { return top }
-    if not probe.is_settled { return none }
-    density = @density(probe.place)
-    if density <= top.density { return top }
-    top = Top { place: probe.place, density }
+    higher = @escape(top, max_steps) else return top
+    if not higher.is_settled { return none }
+    top = Top { place: higher.place, density: @density(higher.place) }
   }
 
   none
 }
 
-// The direction is along no axis or diagonal, since data is often symmetric about those.
-fn nudged(place: [F64]) -> List<F64> {
-  direction = List.filled_by(place.size, axis => F64(axis + 2).sqrt().sin())
-  length = math.dot(direction, direction).sqrt()
-  List.filled_by(place.size, axis => place[axis] + direction[axis] / length * nudge_length)
+// Returns a climb that starts near the top and ends at another, higher place, if it finds one.
+fn Terrain.escape(self, top: Top, max_steps: Int) -> Climb? {
+  next = @climb(top.place, 1).place
+  onward = List.filled_by(next.size, axis => next[axis] - top.place[axis])
+
+  // This is along no axis or diagonal, since data is often symmetric about those.
+  askew = List.filled_by(next.size, axis => F64(axis + 2).sqrt().sin())
+  for direction in [onward, askew] {
+    length = math.dot(direction, direction).sqrt()
+    if length == 0.0 { continue }
+    start =
+      List.filled_by(next.size, axis => top.place[axis] + direction[axis] / length * nudge_length)
+    probe = @climb(start, max_steps)
+    has_left = distance(probe.place, top.place) >= return_distance
+    if has_left and @density(probe.place) > top.density { return probe }
+  }
+
+  none
 }
 
 fn Terrain.density(self, place: [F64]) -> F64 {
@@ -84,7 +117,6 @@ fn Terrain.density(self, place: [F64]) -> F64 {
   density
 }
 
-// Returns none if no weight is in reach.
 simd fn Terrain.mean_around(self, place: [F64], edit scratch: [F64]) -> List<F64>? {
   // Summing offsets from the place keeps the precision of data that's far from the origin.
   var total_pull = 0.0, offsets = List.filled(place.size, 0.0)
