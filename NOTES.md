@@ -30,6 +30,7 @@
 - A call fails with `out_of_scale` if a value is over 1e300 widths from 0, if a wrapping axis is over
   1e12 widths around or under 1e-300, or if a unit times the width overflows or underflows.
 - A point that comes to rest in a valley, on a saddle or on a level shoulder is nudged by 1/32 of a
-  width, and climbs on. A bump that's narrower than that may be passed over.
+  width, and climbs on. A bump that's narrower than that may be passed over, and a very flat top
+  is only located that closely.
 - Distance on a wrapping axis is the chord across its circle. That's within 3% of the way around for
   values up to an eighth of a turn apart, and 64% of it for opposite ones.
