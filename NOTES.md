@@ -34,3 +34,6 @@
   is only located that closely.
 - Distance on a wrapping axis is the chord across its circle. That's within 3% of the way around for
   values up to an eighth of a turn apart, and 64% of it for opposite ones.
+- When peaks merge, the heaviest lives on, or the one that was listed first if they tie.
+- A peak that runs out of steps in a sweep ends there. Its members try again at the next width, and
+  a peak that only they form has a new id.

@@ -2,10 +2,11 @@
 
 pub module
 
-import ./parts/grid { Site }
+import ./parts/grid
 import ./parts/grouping { Summit }
+import ./parts/history
 import ./parts/problem
-import ./parts/space
+import ./parts/space { Space }
 import ./parts/summits
 import ./parts/terrain { Terrain }
 
@@ -13,6 +14,8 @@ pub type Axis = space.Axis
 pub type Point = grouping.Point
 pub type Peak = grouping.Peak
 pub type Grouping = grouping.Grouping
+pub type Life = history.Life
+pub type Fate = history.Fate
 pub type Problem = problem.Problem
 
 pub type StepLimit = Int where it >= 1
@@ -20,6 +23,13 @@ pub type StepLimit = Int where it >= 1
 pub data Options {
   // A point that's still moving after this many steps is listed as unsettled.
   max_steps: StepLimit = 10_000,
+}
+
+pub data Sweep {
+  // There's one for each tested width, in the same order.
+  levels: List<Grouping>,
+  // Every peak that was found at any width, by its id.
+  lives: List<Life>,
 }
 
 // Moves each point uphill until it settles, and groups the points by the peak that they reach.
@@ -38,17 +48,88 @@ pub fn find_peaks(
 
   check_width(width)
   check_points(axes, points)
-  scaled = space.Space.new(axes, points, width)
-  sites = points.map(point => Site { place: scaled.place_of(point.position), weight: point.weight })
-  pools = grid.pool(sites, none)
-  ascent = summits.ascend(
-    Terrain.new(pools.sites, scaled.dimensions, scaled.circles()),
-    pools.sites,
-    options.max_steps,
-  )
-  found =
-    ascent.tops.map(top => Summit { position: scaled.position_of(top.place), density: top.density })
-  grouping.tally(points, width, found, pools.pool_of.map(start => ascent.reached[start]))
+  regroup(axes, points, grouping.ungrouped(points), width, options)
+}
+
+// Groups the points at each of the widths, which have to rise, and records how the peaks merge.
+//
+// The first level is what `find_peaks` gives. After that, each peak climbs on from where it was and
+// brings its members, so groups never split. Unsettled points try again from their own positions.
+pub fn sweep(axes: [Axis], points: [Point], widths: [F64], options: Options = Options {}) -> Sweep
+    fails Problem {
+  claim if succeeds {
+    every level in result.levels {
+      level.places_each_once(points.size) and level.conserves_weight(points)
+    }
+  }
+
+  check_widths(widths)
+  check_points(axes, points)
+  var levels = List<Grouping>(), lives = List<Life>(), previous = grouping.ungrouped(points)
+  for width in widths {
+    var level = regroup(axes, points, previous, width, options)
+    history.follow(previous, edit level, edit lives)
+    levels.push(level)
+    previous = level
+  }
+
+  Sweep { levels, lives }
+}
+
+// Returns `count` widths from `first` to `last`, each the same multiple of the one before. That
+// spacing gives small and large scales an equal say in a sweep.
+pub fn widths_between(first: F64, last: F64, count: Size) -> List<F64> fails Problem {
+  check_width(first)
+  check_width(last)
+  widths = List.filled_by(count, index => {
+    if index == 0 { return first }
+    if index == count - 1 { return last }
+    share = F64(index) / F64(count - 1)
+    first.pow(1.0 - share) * last.pow(share)
+  })
+
+  check_widths(widths)
+  widths
+}
+
+// Climbs from each of the previous peaks, and from each point that was unsettled.
+fn regroup(
+  axes: [Axis],
+  points: [Point],
+  previous: Grouping,
+  width: F64,
+  options: Options,
+) -> Grouping fails Problem {
+  scaled = Space.new(axes, points, width)
+  sites = points.map(point => scaled.site_at(point.position, point.weight))
+  terrain = Terrain.new(grid.pool(sites, none).sites, scaled.dimensions, scaled.circles())
+  starts = previous.peaks.map(peak => scaled.site_at(peak.position, peak.weight))
+    + previous.unsettled.map(index => sites[index])
+
+  pools = grid.pool(starts, none)
+  ascent = summits.ascend(terrain, pools.sites, options.max_steps)
+  var reached = List<Size?>.filled(points.size, none)
+  for start, peak in previous.peaks {
+    for member in peak.members { reached[member] = ascent.reached[pools.pool_of[start]] }
+  }
+
+  for index, point in previous.unsettled {
+    reached[point] = ascent.reached[pools.pool_of[previous.peaks.size + index]]
+  }
+
+  found = ascent.tops.map(top => {
+    Summit { position: scaled.position_of(top.place), density: top.density }
+  })
+
+  grouping.tally(points, width, found, reached)
+}
+
+fn check_widths(widths: [F64]) fails Problem {
+  if widths.is_empty() { fail :no_widths }
+  for index, width in widths {
+    check_width(width)
+    if index > 0 and width <= widths[index - 1] { fail :widths_not_rising(index) }
+  }
 }
 
 fn check_width(width: F64) fails Problem {

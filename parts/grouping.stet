@@ -5,6 +5,9 @@
 pub data Point { position: List<F64>, weight: Int = 1 }
 
 pub data Peak {
+  // In a sweep, a peak has the same id at each width, and it's the index of the peak's life.
+  // Otherwise it's the peak's own index.
+  id: Size,
   position: List<F64>,
   // The weight around the peak, where a point counts in full at the peak and less further out.
   density: F64,
@@ -35,7 +38,7 @@ pub fn tally(points: [Point], width: F64, summits: [Summit], reached: [Size?]) -
   claim identical(result.width, width)
 
   var peaks = summits.map(summit => {
-    Peak { position: summit.position, density: summit.density, members: [], weight: 0 }
+    Peak { id: 0, position: summit.position, density: summit.density, members: [], weight: 0 }
   })
 
   var unsettled = List<Size>(), unsettled_weight = 0
@@ -54,7 +57,13 @@ pub fn tally(points: [Point], width: F64, summits: [Summit], reached: [Size?]) -
   }
 
   peaks.sort_with((a, b) => a.weight > b.weight)
+  for index, edit peak in peaks { peak.id = index }
   Grouping { width, peaks, unsettled, unsettled_weight }
+}
+
+// The state before any climb, in which every point is unsettled.
+pub fn ungrouped(points: [Point]) -> Grouping {
+  tally(points, 0.0, [], List<Size?>.filled(points.size, none))
 }
 
 // Returns, for each point, the index in `peaks` of its peak, or none if it's unsettled.

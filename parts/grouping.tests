@@ -9,6 +9,7 @@ test "the heaviest peak comes first, and keeps its position and members" {
   expect grouping.peaks.map(peak => peak.position[0]) == [20.0, 10.0]
   expect grouping.peaks.map(peak => peak.members) == [[1], [0, 2]]
   expect grouping.peaks.map(peak => peak.weight) == [7, 3]
+  expect grouping.peaks.map(peak => peak.id) == [0, 1]
   expect grouping.unsettled == [3] and grouping.unsettled_weight == 4
   expect grouping.labels() == [1, 0, 1, none]
 }

@@ -1,8 +1,10 @@
-// Why an input was refused. Each number is an index into the points or the axes.
+// Why an input was refused. Each number is an index into the points, the axes or the widths.
 
 pub type Problem =
   | bad_axis(Size)
   | bad_width(F64)
+  | no_widths
+  | widths_not_rising(Size)
   | wrong_dimensions(Size)
   | not_finite(Size)
   | negative_weight(Size)
@@ -15,6 +17,8 @@ pub Problem is Shown {
       :bad_axis(axis) =>
         "axis {axis} needs a finite unit above 0, and if it wraps, a low below its high"
       :bad_width(width) => "a width has to be finite and above 0, which {width} isn't"
+      :no_widths => "a sweep needs at least one width"
+      :widths_not_rising(index) => "width {index} isn't greater than the one before it"
       :wrong_dimensions(point) => "point {point} doesn't have one number for each axis"
       :not_finite(point) => "point {point} has a number that isn't finite"
       :negative_weight(point) => "point {point} has a negative weight"

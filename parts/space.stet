@@ -4,6 +4,7 @@
 // neither the grid nor a distance needs a case for one.
 
 import math { tau }
+import ./grid { Site }
 import ./grouping { Point }
 import ./problem { Problem }
 import ./terrain { Circle }
@@ -95,7 +96,7 @@ pub fn Space.circles(self) -> List<Circle> {
   @rulers.filter_map(ruler => if ruler is :ring(_, circle) { circle } else { none })
 }
 
-pub fn Space.place_of(self, position: [F64]) -> List<F64> {
+pub fn Space.site_at(self, position: [F64], weight: Int) -> Site {
   var place = List.filled(@dimensions, 0.0)
   for axis, ruler in @rulers {
     match ruler {
@@ -108,7 +109,7 @@ pub fn Space.place_of(self, position: [F64]) -> List<F64> {
     }
   }
 
-  place
+  Site { place, weight }
 }
 
 pub fn Space.position_of(self, place: [F64]) -> List<F64> {

@@ -1,0 +1,110 @@
+import meanshift { Axis, Life, Options, Sweep, find_peaks, sweep, widths_between }
+import ./samples { at, clumps, line, members, plane, weighted }
+
+test "near peaks merge before far ones, and the heavier lives on" {
+  swept = sweep(line, weighted([(0.0, 1), (2.0, 2), (20.0, 4)]), [0.25, 0.5, 2.0, 4.0, 16.0])
+  expect swept.levels.map(level => level.peaks.map(peak => peak.id))
+    == [[0, 1, 2], [0, 1, 2], [0, 1], [0, 1], [0]]
+  expect members(swept.levels[2]) == [[2], [0, 1]]
+  expect swept.lives == [
+    Life { first_width: 0.25, last_width: 16.0, fate: :survived },
+    Life { first_width: 0.25, last_width: 4.0, fate: :merged_into(0) },
+    Life { first_width: 0.25, last_width: 0.5, fate: :merged_into(1) },
+  ]
+}
+
+test "a peak keeps its id when it overtakes another" {
+  swept = sweep(line, weighted([(0.0, 3), (1.0, 2), (50.0, 4)]), [0.1, 2.0])
+  expect swept.levels[1].peaks.map(peak => (peak.id, peak.weight)) == [(1, 5), (0, 4)]
+}
+
+test "peaks merge across the wraparound" {
+  swept = sweep([Axis.wrapping(0.0, 24.0)], at([23.0, 1.0, 6.0]), [0.3, 1.3])
+  expect members(swept.levels[1]) == [[0, 1], [2]]
+}
+
+test "a peak that runs out of steps ends, and its members try again at the next width" {
+  swept = sweep(line, at([0.0, 2.0]), [0.1, 1.0, 100.0], Options { max_steps: 5 })
+  expect swept.levels.map(level => level.unsettled) == [[], [0, 1], []]
+  expect swept.lives == [
+    Life { first_width: 0.1, last_width: 0.1, fate: :unsettled },
+    Life { first_width: 0.1, last_width: 0.1, fate: :unsettled },
+    Life { first_width: 100.0, last_width: 100.0, fate: :survived },
+  ]
+}
+
+test "a sweep of no points has empty levels" {
+  swept = sweep(plane, [], [1.0, 2.0])
+  expect swept.levels.map(level => level.peaks.size) == [0, 0] and swept.lives.is_empty()
+}
+
+// Checks each life against the levels themselves.
+fn expect_true_lives(swept: Sweep) {
+  for id, life in swept.lives {
+    found_at = swept.levels.filter(level => level.peaks.count(peak => peak.id == id) == 1)
+    in_range = swept.levels.filter(level => life.first_width <= level.width <= life.last_width)
+    expect found_at == in_range
+    expect found_at[0].width == life.first_width
+    last = found_at[found_at.size - 1]
+    expect last.width == life.last_width
+    after = swept.levels.first_where(level => level.width > life.last_width) else {
+      expect life.fate == :survived
+      continue
+    }
+
+    for member in last.peaks.filter(peak => peak.id == id)[0].members {
+      owner = after.peaks.first_where(peak => peak.members.has(member))
+      expect life.fate == if owner is some(peak) { :merged_into(peak.id) } else { :unsettled }
+    }
+  }
+}
+
+test "groups never split, and each life agrees with the levels" (seed: u32) {
+  axes: List<Axis> = [Axis.wrapping(0.0, 10.0), Axis.straight()]
+  points = clumps(seed, 2, 30)
+  options = Options { max_steps: each(6, 10_000) }
+  widths = widths_between(0.1, 8.0, 9)
+  swept = sweep(axes, points, widths, options)
+  expect swept.levels.map(level => level.width) == widths
+  expect swept.levels[0] == find_peaks(axes, points, 0.1, options)
+  expect_true_lives(swept)
+  for index in 1..widths.size {
+    level = swept.levels[index]
+    labels = level.labels()
+    for peak in swept.levels[index - 1].peaks {
+      expect peak.members.all(member => labels[member] == labels[peak.members[0]])
+      if level.peaks.first_where(later => later.id == peak.id) is some(later) {
+        expect later.members.has(peak.members[0])
+      }
+    }
+  }
+}
+
+test "each peak of a sweep is one that its width has on its own" {
+  points = clumps(u32(each(0..4)), 2, 40)
+  for level in sweep(plane, points, widths_between(0.3, 6.0, 6)).levels {
+    alone = find_peaks(plane, points, level.width).peaks
+    for peak in level.peaks {
+      (x, y) = (peak.position[0], peak.position[1])
+      expect alone.any(
+        other => (other.position[0] - x).hypot(other.position[1] - y) < level.width / 32.0
+      )
+    }
+  }
+}
+
+test "widths_between keeps its ends exact and its ratio even" {
+  expect widths_between(0.1, 1.6, 5).map(width => width.round_to(9)) == [0.1, 0.2, 0.4, 0.8, 1.6]
+  expect widths_between(0.3, 0.7, 2) == [0.3, 0.7] and widths_between(0.3, 0.7, 1) == [0.3]
+  expect widths_between(1e-300, 1e300, 3)[1].is_near(1.0, 1e-9)
+  expect widths_between(2.0, 1.0, 3) fails :widths_not_rising(1)
+  expect widths_between(0.0, 1.0, 3) fails :bad_width(_)
+  expect widths_between(1.0, 2.0, 0) fails :no_widths
+}
+
+test "a sweep refuses bad widths and bad points" {
+  expect sweep(line, [], []) fails :no_widths
+  expect sweep(line, [], [1.0, 2.0, each(2.0, 1.5)]) fails :widths_not_rising(2)
+  expect sweep(line, [], [1.0, F64.nan()]) fails :bad_width(_)
+  expect sweep(plane, at([1.0]), [1.0]) fails :wrong_dimensions(0)
+}
