@@ -6,6 +6,7 @@ import ./parts/grid
 import ./parts/grouping { Summit }
 import ./parts/history
 import ./parts/problem
+import ./parts/runs
 import ./parts/space { Space }
 import ./parts/summits
 import ./parts/terrain { Terrain }
@@ -16,6 +17,7 @@ pub type Peak = grouping.Peak
 pub type Grouping = grouping.Grouping
 pub type Life = history.Life
 pub type Fate = history.Fate
+pub type Run = runs.Run
 pub type Problem = problem.Problem
 
 pub type StepLimit = Int where it >= 1
@@ -30,6 +32,15 @@ pub data Sweep {
   levels: List<Grouping>,
   // Every peak that was found at any width, by its id.
   lives: List<Life>,
+  // The most levels in a row that have the same number of peaks. The narrowest wins a tie.
+  longest_run: Run,
+}
+
+// Returns the level in the middle of the longest run. Its `width` is the suggested width.
+pub fn Sweep.suggested(self) -> read Grouping {
+  claim identical(result, @levels[(@longest_run.first + @longest_run.last) / 2])
+
+  @levels[(@longest_run.first + @longest_run.last) / 2]
 }
 
 // Moves each point uphill until it settles, and groups the points by the peak that they reach.
@@ -63,6 +74,13 @@ pub fn sweep(axes: [Axis], points: [Point], widths: [F64], options: Options = Op
     }
   }
 
+  claim if succeeds {
+    result.levels.size == widths.size
+      and every index, level in result.levels { identical(level.width, widths[index]) }
+  }
+
+  claim if succeeds { result.longest_run.is_longest_in(result.levels) }
+
   check_widths(widths)
   check_points(axes, points)
   var levels = List<Grouping>(), lives = List<Life>(), previous = grouping.ungrouped(points)
@@ -73,7 +91,8 @@ pub fn sweep(axes: [Axis], points: [Point], widths: [F64], options: Options = Op
     previous = level
   }
 
-  Sweep { levels, lives }
+  longest_run = runs.longest_run(levels)
+  Sweep { levels, lives, longest_run }
 }
 
 // Returns `count` widths from `first` to `last`, each the same multiple of the one before. That

@@ -1,4 +1,4 @@
-import meanshift { Axis, Life, Options, Sweep, find_peaks, sweep, widths_between }
+import meanshift { Axis, Life, Options, Run, Sweep, find_peaks, sweep, widths_between }
 import ./samples { at, clumps, line, members, plane, weighted }
 
 test "near peaks merge before far ones, and the heavier lives on" {
@@ -91,6 +91,21 @@ test "each peak of a sweep is one that its width has on its own" {
       )
     }
   }
+}
+
+test "the suggested width is the middle of the longest run" {
+  swept = sweep(line, at([0.0, 1.0, 100.0, 101.0]), widths_between(0.125, 128.0, 11))
+  expect swept.levels.map(level => level.peaks.size) == [4, 4, 4, 2, 2, 2, 2, 2, 2, 1, 1]
+  expect swept.longest_run == Run { first: 3, last: 8 }
+  expect swept.suggested().width.is_near(4.0, 1e-9)
+    and members(swept.suggested()) == [[0, 1], [2, 3]]
+}
+
+test "a run's length is its number of widths, and the narrowest wins a tie" {
+  points = at([0.0, 10.0])
+  expect sweep(line, points, [1.0, 1.1, 10.0, 1000.0]).suggested().width == 1.0
+  expect sweep(line, points, [1.0, 1.1, 10.0, 11.0, 12.0]).suggested().width == 11.0
+  expect sweep(line, points, [3.0]).suggested().width == 3.0
 }
 
 test "widths_between keeps its ends exact and its ratio even" {
