@@ -37,3 +37,4 @@
 - When peaks merge, the heaviest lives on, or the one that was listed first if they tie.
 - A peak that runs out of steps in a sweep ends there. Its members try again at the next width, and
   a peak that only they form has a new id.
+- With `fine` or `rough` detail, level ground can gain slight extra peaks, from the cells themselves.

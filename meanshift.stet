@@ -22,7 +22,17 @@ pub type Problem = problem.Problem
 
 pub type StepLimit = Int where it >= 1
 
+// Unless it's exact, the points in each small cell pull and climb as one, from their center of
+// weight. That's far faster on crowded data, but a point near a border may follow its cell to the
+// other side. The side of a cell is in widths.
+pub table Detail | cell_side: F64? {
+  exact          | none
+  fine           | 0.125
+  rough          | 0.5
+}
+
 pub data Options {
+  detail: Detail = :exact,
   // A point that's still moving after this many steps is listed as unsettled.
   max_steps: StepLimit = 10_000,
 }
@@ -121,11 +131,15 @@ fn regroup(
 ) -> Grouping fails Problem {
   scaled = Space.new(axes, points, width)
   sites = points.map(point => scaled.site_at(point.position, point.weight))
-  terrain = Terrain.new(grid.pool(sites, none).sites, scaled.dimensions, scaled.circles())
+  terrain = Terrain.new(
+    grid.pool(sites, options.detail.cell_side).sites,
+    scaled.dimensions,
+    scaled.circles(),
+  )
   starts = previous.peaks.map(peak => scaled.site_at(peak.position, peak.weight))
     + previous.unsettled.map(index => sites[index])
 
-  pools = grid.pool(starts, none)
+  pools = grid.pool(starts, options.detail.cell_side)
   ascent = summits.ascend(terrain, pools.sites, options.max_steps)
   var reached = List<Size?>.filled(points.size, none)
   for start, peak in previous.peaks {

@@ -4,6 +4,8 @@
 // the sites of a cell are a range of indexes. Empty cells take no memory and are never visited,
 // which keeps far outliers and many axes cheap.
 
+import parallel
+
 // Places are measured in widths. This is a power of two, so dividing by it doesn't round.
 const cell_side = 2.0
 
@@ -142,7 +144,7 @@ fn Site.absorb(edit self, other: Site) {
 // Ties are broken by place and weight, so that no sum depends on the order of the input.
 fn order_by_cell(sites: [Site], side: F64) -> List<Size> {
   var order = List<Size>.filled_by(sites.size, index => index)
-  order.sort_with((a, b) => comes_before(sites[a], sites[b], side))
+  parallel.sort_with(edit order, (a, b) => comes_before(sites[a], sites[b], side))
   order
 }
 

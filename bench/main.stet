@@ -1,0 +1,53 @@
+// Times the package on large made-up inputs, and checks that it finds the crowds that were planted.
+
+import meanshift { Axis, Detail, Grouping, Options, Point }
+import random
+
+const crowd_count = 5
+
+data Missed { name: Text, peak_count: Size }
+
+// The crowds are 10 apart on the first axis, and the first lies across a wraparound at 0.
+fn crowds(count: Size, dimensions: Size, spread: F64) -> List<Point> {
+  var rng = random.new(1)
+  List.filled_by(count, index => {
+    var position = List.filled_by(dimensions, _ => rng.normal() * spread)
+    position[0] += F64(index % crowd_count) * 10.0
+    Point { position }
+  })
+}
+
+fn time(name: Str, points: [Point], group: fn() -> Grouping fails meanshift.Problem) {
+  start = Clock.monotonic()
+  found = group()
+  Console.print("{name}: {found.peaks.size} peaks in {(Clock.monotonic() - start).ms()} ms")
+  large_count = found.peaks.count(peak => peak.weight * crowd_count * 100 >= points.size * 99)
+  if large_count != crowd_count { fail Missed { name, peak_count: large_count } }
+}
+
+fn time_one_width(axes: [Axis], count: Size, detail: Detail) {
+  points = crowds(count, axes.size, 1.0)
+  time("{count} points, {axes.size} axes, {detail}", points, () => {
+    meanshift.find_peaks(axes, points, 1.0, Options { detail })
+  })
+}
+
+fn time_sweep(axes: [Axis], count: Size, detail: Detail) {
+  points = crowds(count, axes.size, 1.0)
+  time("{count} points, {axes.size} axes, {detail}, 20 widths", points, () => {
+    widths = meanshift.widths_between(0.25, 8.0, 20)
+    meanshift.sweep(axes, points, widths, Options { detail }).suggested()
+  })
+}
+
+fn main() {
+  plane = List.filled(2, Axis.straight())
+  time_one_width(plane, 20_000, :exact)
+  time_one_width(plane, 100_000, :exact)
+  time_one_width(List.filled(8, Axis.straight()), 20_000, :exact)
+  time_one_width(plane, 1_000_000, :fine)
+  time_one_width([Axis.wrapping(0.0, 50.0)], 1_000_000, :fine)
+  time_one_width(List.filled(3, Axis.straight()), 1_000_000, :rough)
+  time_sweep(plane, 20_000, :exact)
+  time_sweep(plane, 1_000_000, :rough)
+}
