@@ -24,6 +24,7 @@
 ## Other rules
 - Tops that are less than half a width apart, directly or through a chain, are one peak, at the
   densest of them. So a flat ridge is one peak, and where on the ridge it's reported is arbitrary.
+  Equal points that are evenly spaced half a width or more apart each keep a peak of their own.
 - Equally heavy peaks come in an order that depends on their positions, and not on the input's order.
 - On a straight axis, a peak is never outside the range of the points.
 - A point of weight 0 with no weight in reach is unsettled.

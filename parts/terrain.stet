@@ -19,6 +19,10 @@ const nudge_length = 1.0 / 32.0
 // A climb that ends within this distance of the resting place has come back to it.
 const return_distance = nudge_length / 4.0
 
+// A place is only higher if its density is greater by this share. Otherwise rounding would lead
+// climbs astray on level ground, and break a ridge into pieces.
+const least_gain = 1e-7
+
 // A span is read this many sites at a time, so that the scratch space stays in the cache.
 const batch_size = 256
 
@@ -99,7 +103,7 @@ fn Terrain.escape(self, top: Top, max_steps: Int) -> Climb? {
       List.filled_by(next.size, axis => top.place[axis] + direction[axis] / length * nudge_length)
     probe = @climb(start, max_steps)
     has_left = distance(probe.place, top.place) >= return_distance
-    if has_left and @density(probe.place) > top.density { return probe }
+    if has_left and @density(probe.place) > top.density * (1.0 + least_gain) { return probe }
   }
 
   none

@@ -95,3 +95,8 @@ test "a shoulder isn't a peak, whichever way the clock is turned" {
   found = find_peaks(hours, points, 0.8)
   expect found.peaks.size == 2 and hours_apart(found.peaks[1].position[0], 4.71 + shift) < 0.01
 }
+
+test "a day that's equally busy in every minute has one peak" {
+  minutes = at(List.filled_by(1440, minute => F64(minute)))
+  expect find_peaks([Axis.wrapping(0.0, 1440.0)], minutes, 3.0).peaks.size == 1
+}
