@@ -37,14 +37,15 @@ pub data Options {
   max_steps: StepLimit = 10_000,
 }
 
-pub data Sweep {
+pub type Sweep {
   // There's one for each tested width, in the same order.
-  levels: List<Grouping>,
+  pub readonly levels: List<Grouping>,
   // Every peak that was found at any width, by its id.
-  lives: List<Life>,
+  pub readonly lives: List<Life>,
   // The most levels in a row that have the same number of peaks. The narrowest wins a tie.
-  longest_run: Run,
+  pub readonly longest_run: Run,
 }
+  claim @longest_run.is_longest_in(@levels)
 
 // Returns the level in the middle of the longest run. Its `width` is the suggested width.
 pub fn Sweep.suggested(self) -> read Grouping {
@@ -65,6 +66,12 @@ pub fn find_peaks(
 ) -> Grouping fails Problem {
   claim if succeeds {
     result.places_each_once(points.size) and result.conserves_weight(points)
+  }
+
+  claim if is_usable(width) and are_well_formed(axes, points) {
+    succeeds or fails :out_of_scale(_)
+  } else {
+    fails
   }
 
   check_width(width)
@@ -89,7 +96,11 @@ pub fn sweep(axes: [Axis], points: [Point], widths: [F64], options: Options = Op
       and every index, level in result.levels { identical(level.width, widths[index]) }
   }
 
-  claim if succeeds { result.longest_run.is_longest_in(result.levels) }
+  claim if are_usable_and_rising(widths) and are_well_formed(axes, points) {
+    succeeds or fails :out_of_scale(_)
+  } else {
+    fails
+  }
 
   check_widths(widths)
   check_points(axes, points)
@@ -178,4 +189,24 @@ fn check_points(axes: [Axis], points: [Point]) fails Problem {
     if point.weight < 0 { fail :negative_weight(index) }
     total_weight = total_weight.checked_add(point.weight) else fail :too_heavy
   }
+}
+
+// The claims above use these terms, which are never compiled.
+
+spec fn is_usable(width: F64) -> Bool { 0.0 < width < F64.infinity() }
+
+spec fn are_usable_and_rising(widths: [F64]) -> Bool {
+  widths.size > 0
+    and (every width in widths { is_usable(width) })
+    and every index in 1..widths.size { widths[index - 1] < widths[index] }
+}
+
+spec fn are_well_formed(axes: [Axis], points: [Point]) -> Bool {
+  (every axis in axes { axis.is_valid() })
+    and (every point in points {
+      point.weight >= 0
+        and point.position.size == axes.size
+        and every x in point.position { x.is_finite() }
+    })
+    and grouping.total_weight(points) <= Int.max_value()
 }

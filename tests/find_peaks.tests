@@ -1,4 +1,4 @@
-import meanshift { Axis, Options, Point, find_peaks }
+import meanshift { Axis, Options, Point, Problem, find_peaks }
 import random
 import ./samples { at, clumps, line, members, plane, spots, weighted }
 
@@ -115,4 +115,9 @@ test "points that climb to a saddle go on to a peak" {
   ]
 
   expect find_peaks(plane, points, 1.0).peaks.map(peak => peak.weight) == [102, 100]
+}
+
+test "a refusal says what's wrong, and where" {
+  problem: Problem = :wrong_dimensions(7)
+  expect "{problem}" == "point 7 doesn't have one number for each axis"
 }

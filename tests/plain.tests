@@ -111,3 +111,8 @@ test "a slight bump is passed over" {
 test "a very flat top is found to within 1/32 of a width" {
   expect_agreement([straight], clumps(4253370792, 1, 45), 0.4)
 }
+
+test "they agree when there are enough points for the grid to matter" {
+  axes = [PlainAxis { unit: 1.0, period: 9.0 }, straight]
+  expect_agreement(axes, clumps(1, 2, 200), 0.6)
+}
