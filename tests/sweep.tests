@@ -1,4 +1,6 @@
-import meanshift { Axis, Life, Options, Run, Sweep, find_peaks, sweep, widths_between }
+import meanshift {
+  Axis, Detail, Life, Options, Point, Run, Sweep, find_peaks, sweep, widths_between,
+}
 import ./samples { at, clumps, line, members, plane, weighted }
 
 test "near peaks merge before far ones, and the heavier lives on" {
@@ -122,4 +124,22 @@ test "a sweep refuses bad widths and bad points" {
   expect sweep(line, [], [1.0, 2.0, each(2.0, 1.5)]) fails :widths_not_rising(2)
   expect sweep(line, [], [1.0, F64.nan()]) fails :bad_width(_)
   expect sweep(plane, at([1.0]), [1.0]) fails :wrong_dimensions(0)
+}
+
+test "any floats give peaks within the axes, or a refusal" (
+  rows: List<(F64, F64, u8)>,
+  low: F64,
+  length: F64,
+  width: F64,
+  detail: Detail,
+) {
+  high = low + length.abs()
+  axes = [Axis.straight(), Axis.wrapping(low, high)]
+  points = rows.map(((x, y, weight)) => Point { position: [x, y], weight })
+  widths = [width.abs(), width.abs() * 3.0]
+  swept = sweep(axes, points, widths, Options { detail, max_steps: 100 }) catch _ { return }
+  for peak in swept.levels.flat_map(level => level.peaks) {
+    expect peak.position[0].is_finite() and low <= peak.position[1] < high
+    expect peak.density.is_finite() and peak.density > 0.0 and not peak.members.is_empty()
+  }
 }
