@@ -3,14 +3,13 @@
 import ./grouping { Grouping }
 
 // What became of a peak at the first width after its last.
-pub type Fate
+pub type Fate =
   // There was no such width.
-  =
-    | survived
-    // Its members joined the peak with this id.
-    | merged_into(Size)
-    // It ran out of steps, so its members are unsettled there.
-    | unsettled
+  | survived
+  // Its members joined the peak with this id.
+  | merged_into(Size)
+  // It ran out of steps, so its members are unsettled there.
+  | unsettled
 
 // The tested widths at which a peak was found, which are the first, the last and all between.
 pub data Life { first_width: F64, last_width: F64, fate: Fate }
