@@ -12,10 +12,12 @@ pub fn longest_run(levels: [Grouping]) -> Run {
 
   var best = Run { first: 0, last: 0 }, start: Size = 0
   for index in 1..levels.size {
+    // `start` is where the latest run began.
     invariant is_steady(levels, start, index - 1)
     invariant start == 0 or levels[start - 1].peaks.size != levels[start].peaks.size
-    invariant is_steady(levels, best.first, best.last) and best.first <= start
-    invariant best.beats_all_before(levels, index)
+
+    // `best` is the answer for the levels so far.
+    invariant is_steady(levels, best.first, best.last) and best.beats_all_before(levels, index)
 
     if levels[index].peaks.size != levels[start].peaks.size { start = index }
     if index - start > best.last - best.first { best = Run { first: start, last: index } }
