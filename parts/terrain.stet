@@ -91,12 +91,12 @@ pub fn Terrain.top_from(self, rest: [F64], max_steps: Int) -> Top? {
 
 // Returns a climb that starts near the top and ends at another, higher place, if it finds one.
 fn Terrain.escape(self, top: Top, max_steps: Int) -> Climb? {
+  if @is_sharp(top.place) { return none }
   next = @climb(top.place, 1).place
   onward = List.filled_by(next.size, axis => next[axis] - top.place[axis])
 
-  // This is along no axis or diagonal, since data is often symmetric about those.
-  askew = List.filled_by(next.size, axis => F64(axis + 2).sqrt().sin())
-  for direction in [onward, askew] {
+  // Any one direction could run along the floor of a valley, so every axis is tried.
+  for direction in [onward] + List.filled_by(next.size, axis => along(axis, next.size)) {
     length = math.dot(direction, direction).sqrt()
     if length == 0.0 { continue }
     start =
@@ -109,16 +109,42 @@ fn Terrain.escape(self, top: Top, max_steps: Int) -> Climb? {
   none
 }
 
+fn along(axis: Size, dimensions: Size) -> List<F64> {
+  List.filled_by(dimensions, other => if other == axis { 1.0 } else { 0.0 })
+}
+
+// Whether the pull on a resting place comes from so close by that it has to be a top. That spares
+// the nudges on sparse data, where most points are tops.
+//
+// A step keeps no more of a nudge than the mean squared distance of what pulls, so a valley or
+// level ground needs a mean of about 1. On a small circle it needs less, since projecting stretches
+// a step.
+fn Terrain.is_sharp(self, place: [F64]) -> Bool {
+  var limit = 0.5
+  for circle in @circles { limit = min(limit, 0.5 * circle.radius * circle.radius) }
+  excess = @sum_around(place, squared_distance => {
+    near = closeness(squared_distance)
+    near.powi(7) * (squared_distance - limit * near)
+  })
+
+  excess < 0.0
+}
+
 fn Terrain.density(self, place: [F64]) -> F64 {
-  var density = 0.0, scratch = List.filled(batch_size, 0.0)
+  @sum_around(place, squared_distance => falloff(squared_distance) * closeness(squared_distance))
+}
+
+// Adds up each site's weight times a function of its squared distance, which is 0 out of reach.
+inline fn Terrain.sum_around(self, place: [F64], share_at: fn(F64) -> F64) -> F64 {
+  var total = 0.0, scratch = List.filled(batch_size, 0.0)
   @each_batch_near(place, edit scratch, (start, edit squared_distances) => {
     weights = @grid.weights[start..start + squared_distances.size]
-    density += math.sum_of_pairs(weights, squared_distances, (weight, squared_distance) => {
-      weight * falloff(squared_distance) * closeness(squared_distance)
+    total += math.sum_of_pairs(weights, squared_distances, (weight, squared_distance) => {
+      weight * share_at(squared_distance)
     })
   })
 
-  density
+  total
 }
 
 simd fn Terrain.mean_around(self, place: [F64], edit scratch: [F64]) -> List<F64>? {

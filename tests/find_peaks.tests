@@ -121,3 +121,18 @@ test "a refusal says what's wrong, and where" {
   problem: Problem = :wrong_dimensions(7)
   expect "{problem}" == "point 7 doesn't have one number for each axis"
 }
+
+test "a saddle isn't a peak, whichever way it faces" {
+  gap = each(1.05, 1.1, 1.4, 2.0)
+  for degrees in 0..180 {
+    angle = F64(degrees).to_radians()
+    (x, y) = (gap * angle.cos(), gap * angle.sin())
+    points = [
+      Point { position: [x, y], weight: 100 },
+      Point { position: [0.0, 0.0] },
+      Point { position: [-x, -y], weight: 100 },
+    ]
+
+    expect find_peaks(plane, points, 1.0).peaks.map(peak => peak.weight) == [101, 100]
+  }
+}

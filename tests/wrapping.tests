@@ -100,3 +100,13 @@ test "a day that's equally busy in every minute has one peak" {
   minutes = at(List.filled_by(1440, minute => F64(minute)))
   expect find_peaks([Axis.wrapping(0.0, 1440.0)], minutes, 3.0).peaks.size == 1
 }
+
+test "a valley isn't a peak at any time of day" {
+  // At the larger widths, the whole day is a circle of about one width's radius, or half of one.
+  (gap, width) = each((1.1, 1.0), (2.0, 1.0), (6.0, 4.0), (6.0, 8.0))
+  for quarter in 0..96 {
+    hour = F64(quarter) / 4.0
+    points = weighted([(hour - gap, 1000), (hour, 1), (hour + gap, 1000)])
+    expect find_peaks(hours, points, width).peaks.map(peak => peak.weight) == [1001, 1000]
+  }
+}
