@@ -9,6 +9,9 @@
 - **Does each width of a sweep start again from the points?** No. The peaks of one width climb on at
   the next and bring their members, so that the record is one of merges only. A point near a border
   can therefore be in another group than it would be if that width were used alone.
+- **Where do the points of a level floor beside a hill belong?** Nothing pulls them either way, and
+  the floor isn't a peak, so today they're unsettled. On a day with a steady background and one busy
+  spell, that can be most of the weight. They could instead be given to the nearest hill.
 
 ## Rules that must always hold
 1. Every point ends at exactly one peak or is listed as unsettled.
@@ -25,6 +28,9 @@
 - Tops that are less than half a width apart, directly or through a chain, are one peak, at the
   densest of them. So a flat ridge is one peak, and where on the ridge it's reported is arbitrary.
   Equal points that are evenly spaced half a width or more apart each keep a peak of their own.
+- Level ground is a peak only if it leads nowhere higher. Otherwise the points on it are unsettled.
+  Ground is level while its density stays within 1 part in 100,000, and it leads higher if a climb
+  from a point within a width of it ends above that.
 - Equally heavy peaks come in an order that depends on their positions, and not on the input's order.
 - On a straight axis, a peak is never outside the range of the points.
 - A point of weight 0 with no weight in reach is unsettled.
@@ -36,6 +42,6 @@
 - Distance on a wrapping axis is the chord across its circle. That's within 3% of the way around for
   values up to an eighth of a turn apart, and 64% of it for opposite ones.
 - When peaks merge, the heaviest lives on, or the one that was listed first if they tie.
-- A peak that runs out of steps in a sweep ends there. Its members try again at the next width, and
+- A peak that's unsettled in a sweep ends there. Its members try again at the next width, and
   a peak that only they form has a new id.
 - With `fine` or `rough` detail, level ground can gain slight extra peaks, from the cells themselves.

@@ -8,7 +8,7 @@ pub type Fate =
   | survived
   // Its members joined the peak with this id.
   | merged_into(Size)
-  // It ran out of steps, so its members are unsettled there.
+  // It ran out of steps or was left on a level floor, so its members are unsettled there.
   | unsettled
 
 // The tested widths at which a peak was found, which are the first, the last and all between.

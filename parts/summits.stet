@@ -3,6 +3,7 @@
 import graph
 import parallel
 import ./grid { Grid, Site }
+import ./shelves
 import ./terrain { Terrain, Top }
 
 // Climbs that end in one cell of this side are treated as one from then on. Without that, joining
@@ -20,8 +21,16 @@ pub fn ascend(terrain: Terrain, starts: [Site], max_steps: Int) -> Ascent {
   pools = grid.pool(rests, resting_cell)
   (tops, top_of) =
     compact(parallel.map(pools.sites, rest => terrain.top_from(rest.place, max_steps)))
-  (peaks, peak_of) = join_close(tops)
-  Ascent { tops: peaks, reached: rest_of.map(rest => peak_of[try top_of[pools.pool_of[try rest]]]) }
+  (joined, joined_of) = join_close(tops)
+  is_shelf = shelves.find_shelves(terrain, joined, max_steps)
+  (peaks, peak_of) = compact(List<Top?>.filled_by(joined.size, index => if is_shelf[index] {
+    none
+  } else {
+    joined[index]
+  }))
+
+  reached = rest_of.map(rest => peak_of[joined_of[try top_of[pools.pool_of[try rest]]]])
+  Ascent { tops: peaks, reached }
 }
 
 fn rest_from(terrain: Terrain, start: Site, max_steps: Int) -> Site? {

@@ -23,21 +23,30 @@ const return_distance = nudge_length / 4.0
 // climbs astray on level ground, and break a ridge into pieces.
 const least_gain = 1e-7
 
+// Ground is level if it falls by less than this share of its density in a width.
+const level_slope = 1e-5
+
 // A span is read this many sites at a time, so that the scratch space stays in the cache.
 const batch_size = 256
 
 // The numbers at `index` and the next index of a place have to lie on a circle around the origin.
 pub data Circle { index: Size, radius: F64 }
 
-pub type Terrain { grid: Grid, circles: List<Circle> }
+pub type Terrain {
+  pub readonly sites: List<Site>,
+  // How many numbers a place has.
+  pub readonly dimensions: Size,
+  grid: Grid,
+  circles: List<Circle>,
+}
 
 // Where a climb stopped. It isn't settled if it ran out of steps, or if nothing pulled on it.
 pub data Climb { place: List<F64>, is_settled: Bool }
 
 pub data Top { place: List<F64>, density: F64 }
 
-pub fn Terrain.new(sites: [Site], dimensions: Size, circles: [Circle] = []) -> Terrain {
-  Terrain { grid: Grid.new(sites, dimensions), circles }
+pub fn Terrain.new(take sites: List<Site>, dimensions: Size, circles: [Circle] = []) -> Terrain {
+  Terrain { grid: Grid.new(sites, dimensions), sites, dimensions, circles }
 }
 
 // Moves to the weighted average of the surroundings, again and again, until that changes little.
@@ -79,7 +88,10 @@ fn Circle.project(self, edit place: [F64]) {
 // symmetric data such as whole numbers often puts a point. A nudge tells those from a top, since
 // from them it leads somewhere higher.
 pub fn Terrain.top_from(self, rest: [F64], max_steps: Int) -> Top? {
-  var top = Top { place: rest, density: @density(rest) }
+  // A pool of rests lies just inside their circle, where it's denser than any nudge could reach.
+  var place = copy rest
+  for circle in @circles { circle.project(edit place) }
+  var top = Top { density: @density(place), place }
   for _ in 0..max_steps {
     higher = @escape(top, max_steps) else return top
     if not higher.is_settled { return none }
@@ -99,14 +111,38 @@ fn Terrain.escape(self, top: Top, max_steps: Int) -> Climb? {
   for direction in [onward] + List.filled_by(next.size, axis => along(axis, next.size)) {
     length = math.dot(direction, direction).sqrt()
     if length == 0.0 { continue }
-    start =
-      List.filled_by(next.size, axis => top.place[axis] + direction[axis] / length * nudge_length)
-    probe = @climb(start, max_steps)
+    probe = @climb(nudged(top.place, direction, nudge_length / length), max_steps)
     has_left = distance(probe.place, top.place) >= return_distance
     if has_left and @density(probe.place) > top.density * (1.0 + least_gain) { return probe }
   }
 
   none
+}
+
+// Whether nudges to both sides along some axis stay away from the top, and are no lower than it.
+pub fn Terrain.is_level(self, top: Top, max_steps: Int) -> Bool {
+  if @is_sharp(top.place) { return false }
+  for axis in 0..@dimensions {
+    is_level = [nudge_length, -nudge_length].all(length => {
+      probe = @end_of_climb(nudged(top.place, along(axis, @dimensions), length), max_steps)
+      gap = distance(probe.place, top.place)
+      gap >= return_distance and probe.density >= top.density * (1.0 - level_slope * gap)
+    })
+
+    if is_level { return true }
+  }
+
+  false
+}
+
+// Returns where a climb stops, whether or not it has settled.
+pub fn Terrain.end_of_climb(self, start: [F64], max_steps: Int) -> Top {
+  place = @climb(start, max_steps).place
+  Top { density: @density(place), place }
+}
+
+fn nudged(place: [F64], direction: [F64], factor: F64) -> List<F64> {
+  List.filled_by(place.size, axis => place[axis] + direction[axis] * factor)
 }
 
 fn along(axis: Size, dimensions: Size) -> List<F64> {

@@ -1,0 +1,61 @@
+// Tells a level top from a shelf, which is level ground that leads on to somewhere higher.
+//
+// Every climb rests at once on level ground, and no nudge reaches its edge. So the floor beside a
+// hill looks just like a plateau until it's walked from end to end.
+
+import parallel
+import ./grid { Grid }
+import ./terrain { Terrain, Top }
+
+// A walk's stepping stones are the sites, pooled in cells of this side. They don't depend on where
+// the climbs began, which matters in a sweep, where a whole floor may have just one start.
+const stone_side = 0.25
+
+// A walk goes on to the stones that are closer than this. Sites that are further apart aren't
+// level.
+const stride = 1.0
+
+// Ground is level with a peak if their densities differ by no more than this share.
+const level_share = 1e-5
+
+// A stone's footing is where a climb from it ends.
+data Ground { stones: Grid, footings: List<Top> }
+
+// Returns, for each peak, whether it's only a shelf.
+pub fn find_shelves(terrain: Terrain, peaks: [Top], max_steps: Int) -> List<Bool> {
+  is_level = parallel.map(peaks, peak => terrain.is_level(peak, max_steps))
+  if not is_level.has(true) { return is_level }
+  stones = grid.pool(terrain.sites, stone_side).sites
+  ground = Ground {
+    stones: Grid.new(stones, terrain.dimensions),
+    footings: parallel.map(stones, stone => terrain.end_of_climb(stone.place, max_steps)),
+  }
+
+  var is_shelf = List<Bool>(), crossed_by = List<Size?>.filled(stones.size, none)
+  for index, peak in peaks {
+    is_shelf.push(is_level[index] and ground.leads_higher(peak, is_shelf, edit crossed_by))
+  }
+
+  is_shelf
+}
+
+// Walks the ground that's level with a peak, given the answers for the peaks before it. Each stone
+// notes the peak whose walk crossed it, so that many peaks on one floor cost no more than one.
+fn Ground.leads_higher(self, peak: Top, earlier: [Bool], edit crossed_by: [Size?]) -> Bool {
+  var frontier: List<List<F64>> = [peak.place]
+  while frontier.pop() is some(place) {
+    for stone in @stones.neighbors(place, stride) {
+      footing = @footings[stone]
+      if footing.density > peak.density * (1.0 + level_share) { return true }
+      if footing.density < peak.density * (1.0 - level_share) { continue }
+      if crossed_by[stone] is some(walker) {
+        if walker < earlier.size and earlier[walker] { return true }
+      } else {
+        crossed_by[stone] = earlier.size
+        frontier.push(footing.place)
+      }
+    }
+  }
+
+  false
+}

@@ -1,0 +1,102 @@
+// Level ground is a peak only if it leads nowhere higher.
+
+import meanshift { Axis, Grouping, Point, find_peaks, sweep }
+import ./samples { at, line, plane, spots, weighted }
+
+const minutes: List<Axis> = [Axis.wrapping(0.0, 1440.0)]
+
+fn day(weight_at: fn(Int) -> Int) -> List<Point> {
+  List.filled_by(1440, minute => Point { position: [F64(minute)], weight: weight_at(minute) })
+}
+
+fn weights(found: Grouping) -> List<Int> { found.peaks.map(peak => peak.weight) }
+
+test "the level floor beside a hill isn't a peak, and its points are unsettled" {
+  found = find_peaks(minutes, day(minute => if 480 <= minute <= 509 { 55 } else { 5 }), 10.0)
+  expect spots(found) == [494.5] and weights(found) == [2010] and found.unsettled_weight == 6690
+  expect found.peaks[0].members == List.filled_by(102, index => 444 + index)
+}
+
+test "no width makes a peak of the floor" {
+  points = day(minute => if 480 <= minute <= 509 { 55 } else { 5 })
+  found = find_peaks(minutes, points, each(2.0, 3.0, 30.0, 100.0, 170.0))
+  expect found.peaks.size == 1 and 480.0 <= found.peaks[0].position[0] <= 509.0
+}
+
+// The shortest floor is a plain valley, and the longest is level for several widths.
+test "a floor of any length between two hills isn't a peak" {
+  (length, width) = (each(8..=40), each(2.5, 3.0))
+  points = weighted(List.filled_by(length + 2, index => {
+    (F64(index), if index == 0 or index == length + 1 { 400 } else { 20 })
+  }))
+
+  found = find_peaks(line, points, width)
+  expect found.peaks.size == 2
+  expect found.peaks.all(peak => peak.members.has(0) or peak.members.has(length + 1))
+}
+
+test "only the highest of several terraces is a peak" {
+  found = find_peaks(line, weighted(List.filled_by(300, x => (F64(x), 1 + x / 100))), 3.0)
+  expect found.peaks.size == 1 and found.peaks[0].position[0] > 200.0
+}
+
+test "level ground that's cut off from a higher hill is a peak" {
+  floor = at(List.filled_by(100, x => F64(x)))
+  found = find_peaks(line, floor + weighted([(each(112.0, 130.0), 50)]), 3.0)
+  expect weights(found) == [100, 50] and found.unsettled.is_empty()
+}
+
+test "a level ridge that leads to a hill isn't a peak, whichever way it runs" {
+  angle = F64(each(0, 20, 45, 90, 135)).to_radians()
+  points = List.filled_by(100, step => {
+    position = [F64(step) * angle.cos(), F64(step) * angle.sin()]
+    Point { position, weight: if step == 70 { 9 } else { 1 } }
+  })
+
+  found = find_peaks(plane, points, 3.0)
+  expect found.peaks.size == 1 and found.peaks[0].members.has(70)
+}
+
+test "a level plain around a hill isn't a peak" {
+  set_time_limit(120s)
+  axes = [Axis.wrapping(0.0, 24.0), Axis.straight()]
+  points = List.filled_by(24 * 22, index => {
+    Point {
+      position: [F64(index % 24), F64(index / 24)],
+      weight: if index == 240 { 30 } else { 1 },
+    }
+  })
+
+  found = find_peaks(axes, points, 2.2)
+  expect found.peaks.size == 1 and found.peaks[0].members.has(240)
+}
+
+test "a plateau's peak ends when a wider smoothing joins it to a hill" {
+  ridge = List.filled_by(200, x => Point { position: [F64(x), 0.0] })
+  fates = [50.0, 150.0].map(x => {
+    swept = sweep(plane, ridge + [Point { position: [x, 12.0], weight: 150 }], [2.5, 10.0])
+    expect weights(swept.levels[0]) == [200, 150] and spots(swept.levels[1]) == [x]
+    swept.lives[0].fate
+  })
+
+  // At the second width the plateau has just one start, which can't be in reach of both hills.
+  expect fates.has(:unsettled)
+}
+
+test "the floor of a day with one busy spell is never a peak" (
+  start: u16,
+  length: u8,
+  rise: u8,
+  widen: u8,
+) {
+  (first, last) = (start % 80, start % 80 + length % 30)
+  points = List.filled_by(80, step => {
+    is_busy = first <= step <= last or step + 80 <= last
+    Point { position: [F64(step)], weight: if is_busy { 6 + Int(rise) } else { 5 } }
+  })
+
+  found = find_peaks([Axis.wrapping(0.0, 80.0)], points, 2.2 + F64(widen) / 64.0)
+  expect found.peaks.size == 1
+  expect points.count(point => point.weight > 5)
+    == found.peaks[0].members.count(member => points[member].weight > 5)
+}
