@@ -16,7 +16,7 @@ const settled_step = 1e-4
 // A resting place is tested by climbing again from this far away.
 const nudge_length = 1.0 / 32.0
 
-// A climb that ends within this distance of the resting place has come back to it.
+// A climb that gets within this distance of the resting place has come back to it.
 const return_distance = nudge_length / 4.0
 
 // A place is only higher if its density is greater by this share. Otherwise rounding would lead
@@ -43,7 +43,8 @@ pub type Terrain {
 // Where a climb stopped. It isn't settled if it ran out of steps, or if nothing pulled on it.
 pub data Climb { place: List<F64>, is_settled: Bool }
 
-pub data Top { place: List<F64>, density: F64 }
+// A top is loose if a nudge from it didn't come back, as on level ground.
+pub data Top { place: List<F64>, density: F64, is_loose: Bool = false }
 
 pub fn Terrain.new(take sites: List<Site>, dimensions: Size, circles: [Circle] = []) -> Terrain {
   Terrain { grid: Grid.new(sites, dimensions), sites, dimensions, circles }
@@ -93,7 +94,7 @@ pub fn Terrain.top_from(self, rest: [F64], max_steps: Int) -> Top? {
   for circle in @circles { circle.project(edit place) }
   var top = Top { density: @density(place), place }
   for _ in 0..max_steps {
-    higher = @escape(top, max_steps) else return top
+    higher = @escape(edit top, max_steps) else return top
     if not higher.is_settled { return none }
     top = Top { place: higher.place, density: @density(higher.place) }
   }
@@ -102,7 +103,8 @@ pub fn Terrain.top_from(self, rest: [F64], max_steps: Int) -> Top? {
 }
 
 // Returns a climb that starts near the top and ends at another, higher place, if it finds one.
-fn Terrain.escape(self, top: Top, max_steps: Int) -> Climb? {
+// Along the way, it notes whether the top is loose.
+fn Terrain.escape(self, edit top: Top, max_steps: Int) -> Climb? {
   if @is_sharp(top.place) { return none }
   next = @climb(top.place, 1).place
   onward = List.filled_by(next.size, axis => next[axis] - top.place[axis])
@@ -111,22 +113,37 @@ fn Terrain.escape(self, top: Top, max_steps: Int) -> Climb? {
   for direction in [onward] + List.filled_by(next.size, axis => along(axis, next.size)) {
     length = math.dot(direction, direction).sqrt()
     if length == 0.0 { continue }
-    probe = @climb(nudged(top.place, direction, nudge_length / length), max_steps)
-    has_left = distance(probe.place, top.place) >= return_distance
-    if has_left and @density(probe.place) > top.density * (1.0 + least_gain) { return probe }
+    probe = @probe(top.place, direction, nudge_length / length, max_steps) else continue
+    if @density(probe.place) > top.density * (1.0 + least_gain) { return probe }
+    top.is_loose = true
   }
 
   none
 }
 
+// Climbs from `direction` times `factor` away from home. Returns none as soon as that comes back.
+fn Terrain.probe(self, home: [F64], direction: [F64], factor: F64, max_steps: Int) -> Climb? {
+  var climb = Climb {
+    place: List.filled_by(home.size, axis => home[axis] + direction[axis] * factor),
+    is_settled: false,
+  }
+
+  for _ in 0..max_steps {
+    climb = @climb(climb.place, 1)
+    if distance(climb.place, home) < return_distance { return none }
+    if climb.is_settled { break }
+  }
+
+  climb
+}
+
 // Whether nudges to both sides along some axis stay away from the top, and are no lower than it.
 pub fn Terrain.is_level(self, top: Top, max_steps: Int) -> Bool {
-  if @is_sharp(top.place) { return false }
+  if not top.is_loose { return false }
   for axis in 0..@dimensions {
     is_level = [nudge_length, -nudge_length].all(length => {
-      probe = @end_of_climb(nudged(top.place, along(axis, @dimensions), length), max_steps)
-      gap = distance(probe.place, top.place)
-      gap >= return_distance and probe.density >= top.density * (1.0 - level_slope * gap)
+      probe = @probe(top.place, along(axis, @dimensions), length, max_steps) else return false
+      @density(probe.place) >= top.density * (1.0 - level_slope * distance(probe.place, top.place))
     })
 
     if is_level { return true }
@@ -139,10 +156,6 @@ pub fn Terrain.is_level(self, top: Top, max_steps: Int) -> Bool {
 pub fn Terrain.end_of_climb(self, start: [F64], max_steps: Int) -> Top {
   place = @climb(start, max_steps).place
   Top { density: @density(place), place }
-}
-
-fn nudged(place: [F64], direction: [F64], factor: F64) -> List<F64> {
-  List.filled_by(place.size, axis => place[axis] + direction[axis] * factor)
 }
 
 fn along(axis: Size, dimensions: Size) -> List<F64> {
@@ -160,7 +173,8 @@ fn Terrain.is_sharp(self, place: [F64]) -> Bool {
   for circle in @circles { limit = min(limit, 0.5 * circle.radius * circle.radius) }
   excess = @sum_around(place, squared_distance => {
     near = closeness(squared_distance)
-    near.powi(7) * (squared_distance - limit * near)
+    cubed = near * near * near
+    cubed * cubed * near * (squared_distance - limit * near)
   })
 
   excess < 0.0
