@@ -29,7 +29,8 @@ pub data Grouping {
 // A peak before its members are known.
 pub data Summit { position: List<F64>, density: F64 }
 
-// Builds a grouping, given the index of the summit that each point reached.
+// Builds a grouping, given the index of the summit that each point reached. A summit that no point
+// reached is left out.
 pub fn tally(points: [Point], width: F64, summits: [Summit], reached: [Size?]) -> Grouping {
   require reached.size == points.size
 
@@ -56,6 +57,7 @@ pub fn tally(points: [Point], width: F64, summits: [Summit], reached: [Size?]) -
     }
   }
 
+  peaks.retain(peak => not peak.members.is_empty())
   peaks.sort_with((a, b) => a.weight > b.weight)
   for index, edit peak in peaks { peak.id = index }
   Grouping { width, peaks, unsettled, unsettled_weight }

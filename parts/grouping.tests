@@ -18,3 +18,8 @@ test "equally heavy peaks stay in the order of their summits" {
   grouping = tally(weighing([5, 5]), 1.0, summits_at([10.0, 20.0]), [1, 0])
   expect grouping.peaks.map(peak => peak.members) == [[1], [0]]
 }
+
+test "a summit that nobody reached isn't a peak" {
+  grouping = tally(weighing([0]), 1.0, summits_at([10.0, 20.0]), [1])
+  expect grouping.peaks.map(peak => (peak.id, peak.position[0], peak.members)) == [(0, 20.0, [0])]
+}

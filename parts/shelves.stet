@@ -21,10 +21,12 @@ const level_share = 1e-5
 // A stone's footing is where a climb from it ends.
 data Ground { stones: Grid, footings: List<Top> }
 
-// Returns, for each peak, whether it's only a shelf.
-pub fn find_shelves(terrain: Terrain, peaks: [Top], max_steps: Int) -> List<Bool> {
+// Whether each peak is only a shelf, and places all over the level ground of those that aren't.
+pub data Survey { is_shelf: List<Bool>, plateaus: List<Top> }
+
+pub fn survey(terrain: Terrain, peaks: [Top], max_steps: Int) -> Survey {
   is_level = parallel.map(peaks, peak => terrain.is_level(peak, max_steps))
-  if not is_level.has(true) { return is_level }
+  if not is_level.has(true) { return Survey { is_shelf: is_level, plateaus: [] } }
   stones = grid.pool(terrain.sites, stone_side).sites
   ground = Ground {
     stones: Grid.new(stones, terrain.dimensions),
@@ -36,7 +38,12 @@ pub fn find_shelves(terrain: Terrain, peaks: [Top], max_steps: Int) -> List<Bool
     is_shelf.push(is_level[index] and ground.leads_higher(peak, is_shelf, edit crossed_by))
   }
 
-  is_shelf
+  var plateaus = List<Top>()
+  for stone, footing in ground.footings {
+    if crossed_by[stone] is some(walker) and not is_shelf[walker] { plateaus.push(footing) }
+  }
+
+  Survey { is_shelf, plateaus }
 }
 
 // Walks the ground that's level with a peak, given the answers for the peaks before it. Each stone

@@ -13,7 +13,7 @@ const resting_cell = 1.0 / 64.0
 // Tops that are closer than this are one peak. Climbs stop short on a flat top, so they don't meet.
 const join_distance = 0.5
 
-// The peaks, and the index of the one that each start reached. Every peak was reached.
+// The peaks, and the index of the one that each start reached.
 pub data Ascent { tops: List<Top>, reached: List<Size?> }
 
 pub fn ascend(terrain: Terrain, starts: [Site], max_steps: Int) -> Ascent {
@@ -22,15 +22,26 @@ pub fn ascend(terrain: Terrain, starts: [Site], max_steps: Int) -> Ascent {
   (tops, top_of) =
     compact(parallel.map(pools.sites, rest => terrain.top_from(rest.place, max_steps)))
   (joined, joined_of) = join_close(tops)
-  is_shelf = shelves.find_shelves(terrain, joined, max_steps)
-  (peaks, peak_of) = compact(List<Top?>.filled_by(joined.size, index => if is_shelf[index] {
-    none
-  } else {
-    joined[index]
-  }))
-
+  (peaks, peak_of) = sort_out_level_ground(terrain, joined, max_steps)
   reached = rest_of.map(rest => peak_of[joined_of[try top_of[pools.pool_of[try rest]]]])
   Ascent { tops: peaks, reached }
+}
+
+// Drops the peaks that are shelves, and joins those that share a plateau. In a sweep, the starts on
+// a plateau may be too few to make a chain of their own.
+fn sort_out_level_ground(
+  terrain: Terrain,
+  peaks: [Top],
+  max_steps: Int,
+) -> (List<Top>, List<Size?>) {
+  survey = shelves.survey(terrain, peaks, max_steps)
+  (kept, kept_of) = compact(List<Top?>.filled_by(peaks.size, index => {
+    if survey.is_shelf[index] { none } else { peaks[index] }
+  }))
+
+  if survey.plateaus.is_empty() { return (kept, kept_of) }
+  (joined, joined_of) = join_close(kept + survey.plateaus)
+  (joined, kept_of.map(index => joined_of[try index]))
 }
 
 fn rest_from(terrain: Terrain, start: Site, max_steps: Int) -> Site? {

@@ -100,3 +100,15 @@ test "the floor of a day with one busy spell is never a peak" (
   expect points.count(point => point.weight > 5)
     == found.peaks[0].members.count(member => points[member].weight > 5)
 }
+
+test "points that reach a plateau at a later width join its one peak" {
+  points = day(minute => if 480 <= minute <= 509 { 55 } else { 5 })
+  swept = sweep(minutes, points, [2.0, 2.3, 3.0, 10.0])
+  expect swept.levels.map(level => level.peaks.size) == [1, 1, 1, 1] and swept.lives.size == 1
+}
+
+test "equal points that are half a width or more apart each keep a peak" {
+  found =
+    find_peaks([Axis.wrapping(0.0, 60.0)], at(List.filled_by(60, x => F64(x))), each(1.0, 1.9))
+  expect found.peaks.size == 60
+}
