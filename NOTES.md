@@ -43,6 +43,6 @@
 - Distance on a wrapping axis is the chord across its circle. That's within 3% of the way around for
   values up to an eighth of a turn apart, and 64% of it for opposite ones.
 - When peaks merge, the heaviest lives on, or the one that was listed first if they tie.
-- A peak that's unsettled in a sweep ends there. Its members try again at the next width, and
-  a peak that only they form has a new id.
+- A peak that's unsettled in a sweep ends there. Its members try again at the next width, together
+  and from where it last was, and a peak that only they form has a new id.
 - With `fine` or `rough` detail, level ground can gain slight extra peaks, from the cells themselves.

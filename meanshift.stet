@@ -5,6 +5,7 @@ pub module
 import ./parts/grid
 import ./parts/grouping { Summit }
 import ./parts/history
+import ./parts/parties
 import ./parts/problem
 import ./parts/runs
 import ./parts/space { Space }
@@ -76,13 +77,14 @@ pub fn find_peaks(
 
   check_width(width)
   check_points(axes, points)
-  regroup(axes, points, grouping.ungrouped(points), width, options)
+  regroup(axes, points, points, List<Size>.filled_by(points.size, index => index), width, options)
 }
 
 // Groups the points at each of the widths, which have to rise, and records how the peaks merge.
 //
 // The first level is what `find_peaks` gives. After that, each peak climbs on from where it was and
-// brings its members, so groups never split. Unsettled points try again from their own positions.
+// brings its members, so groups never split. The members of a peak that became unsettled try again
+// together, from where it last was.
 pub fn sweep(axes: [Axis], points: [Point], widths: [F64], options: Options = Options {}) -> Sweep
     fails Problem {
   claim if succeeds {
@@ -104,12 +106,16 @@ pub fn sweep(axes: [Axis], points: [Point], widths: [F64], options: Options = Op
 
   check_widths(widths)
   check_points(axes, points)
-  var levels = List<Grouping>(), lives = List<Life>(), previous = grouping.ungrouped(points)
+  var levels = List<Grouping>(), lives = List<Life>(), climbers = parties.alone(points)
   for width in widths {
-    var level = regroup(axes, points, previous, width, options)
-    history.follow(previous, edit level, edit lives)
+    var level = regroup(axes, points, climbers.starts, climbers.party_of, width, options)
+    history.follow(
+      if levels.last() is some(last) { last.peaks[..] } else { [] },
+      edit level,
+      edit lives,
+    )
+    climbers = climbers.after(level)
     levels.push(level)
-    previous = level
   }
 
   longest_run = runs.longest_run(levels)
@@ -132,11 +138,12 @@ pub fn widths_between(first: F64, last: F64, count: Size) -> List<F64> fails Pro
   widths
 }
 
-// Climbs from each of the previous peaks, and from each point that was unsettled.
+// Climbs from each party's start, and puts each point where its party ended.
 fn regroup(
   axes: [Axis],
   points: [Point],
-  previous: Grouping,
+  starts: [Point],
+  party_of: [Size],
   width: F64,
   options: Options,
 ) -> Grouping fails Problem {
@@ -147,20 +154,13 @@ fn regroup(
     scaled.dimensions,
     scaled.circles(),
   )
-  starts = previous.peaks.map(peak => scaled.site_at(peak.position, peak.weight))
-    + previous.unsettled.map(index => sites[index])
 
-  pools = grid.pool(starts, options.detail.cell_side)
+  pools = grid.pool(
+    starts.map(start => scaled.site_at(start.position, start.weight)),
+    options.detail.cell_side,
+  )
   ascent = summits.ascend(terrain, pools.sites, options.max_steps)
-  var reached = List<Size?>.filled(points.size, none)
-  for start, peak in previous.peaks {
-    for member in peak.members { reached[member] = ascent.reached[pools.pool_of[start]] }
-  }
-
-  for index, point in previous.unsettled {
-    reached[point] = ascent.reached[pools.pool_of[previous.peaks.size + index]]
-  }
-
+  reached = party_of.map(party => ascent.reached[pools.pool_of[party]])
   found = ascent.tops.map(top => {
     Summit { position: scaled.position_of(top.place), density: top.density }
   })

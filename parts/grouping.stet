@@ -63,11 +63,6 @@ pub fn tally(points: [Point], width: F64, summits: [Summit], reached: [Size?]) -
   Grouping { width, peaks, unsettled, unsettled_weight }
 }
 
-// The state before any climb, in which every point is unsettled.
-pub fn ungrouped(points: [Point]) -> Grouping {
-  tally(points, 0.0, [], List<Size?>.filled(points.size, none))
-}
-
 // Returns, for each point, the index in `peaks` of its peak, or none if it's unsettled.
 pub fn Grouping.labels(self) -> List<Size?> {
   point_count = @peaks.sum(peak => peak.members.size) + @unsettled.size

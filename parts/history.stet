@@ -1,6 +1,6 @@
 // Follows peaks from one width to the next.
 
-import ./grouping { Grouping }
+import ./grouping { Grouping, Peak }
 
 // What became of a peak at the first width after its last.
 pub type Fate =
@@ -16,12 +16,12 @@ pub data Life { first_width: F64, last_width: F64, fate: Fate }
 
 // Gives each of the next level's peaks its id, and brings the lives up to that level. Points that
 // share a previous peak have to be together in the next level too.
-pub fn follow(previous: Grouping, edit next: Grouping, edit lives: List<Life>) {
+pub fn follow(previous: [Peak], edit next: Grouping, edit lives: List<Life>) {
   labels = next.labels()
   var inherited = List<Size?>.filled(next.peaks.size, none)
 
   // The heaviest peak comes first, so it's the one that lives on in a merge.
-  for peak in previous.peaks {
+  for peak in previous {
     edit life = lives[peak.id]
     successor = labels[peak.members[0]] else {
       life.fate = :unsettled

@@ -35,6 +35,13 @@ test "a peak that runs out of steps ends, and its members try again at the next 
   ]
 }
 
+test "points that shared a peak stay together after they've been unsettled" {
+  swept = sweep(line, at([38.0, 12.0, 30.0, 26.0]), [4.0, 5.0, 6.0], Options { max_steps: 10 })
+  expect members(swept.levels[0]) == [[2, 3], [1]] and swept.levels[1].unsettled == [0, 2, 3]
+  labels = swept.levels[2].labels()
+  expect labels[2] == labels[3]
+}
+
 test "a sweep of no points has empty levels" {
   swept = sweep(plane, [], [1.0, 2.0])
   expect swept.levels.map(level => level.peaks.size) == [0, 0] and swept.lives.is_empty()
@@ -61,10 +68,10 @@ fn expect_true_lives(swept: Sweep) {
   }
 }
 
-test "groups never split, and each life agrees with the levels" (seed: u32) {
+test "groups never split, and each life agrees with the levels" (seed: u32, detail: Detail) {
   axes: List<Axis> = [Axis.wrapping(0.0, 10.0), Axis.straight()]
   points = clumps(seed, 2, 30)
-  options = Options { max_steps: each(6, 10_000) }
+  options = Options { detail, max_steps: each(6, 10, 10_000) }
   widths = widths_between(0.1, 8.0, 9)
   swept = sweep(axes, points, widths, options)
   expect swept.levels.map(level => level.width) == widths
@@ -73,7 +80,7 @@ test "groups never split, and each life agrees with the levels" (seed: u32) {
   for index in 1..widths.size {
     level = swept.levels[index]
     labels = level.labels()
-    for peak in swept.levels[index - 1].peaks {
+    for peak in swept.levels[..index].flat_map(earlier => earlier.peaks) {
       expect peak.members.all(member => labels[member] == labels[peak.members[0]])
       if level.peaks.first_where(later => later.id == peak.id) is some(later) {
         expect later.members.has(peak.members[0])
