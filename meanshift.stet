@@ -69,6 +69,10 @@ pub fn find_peaks(
     result.places_each_once(points.size) and result.conserves_weight(points)
   }
 
+  claim if succeeds {
+    result.is_ranked() and every index, peak in result.peaks { peak.id == index }
+  }
+
   claim if is_usable(width) and are_well_formed(axes, points) {
     succeeds or fails :out_of_scale(_)
   } else {
@@ -89,7 +93,7 @@ pub fn sweep(axes: [Axis], points: [Point], widths: [F64], options: Options = Op
     fails Problem {
   claim if succeeds {
     every level in result.levels {
-      level.places_each_once(points.size) and level.conserves_weight(points)
+      level.places_each_once(points.size) and level.conserves_weight(points) and level.is_ranked()
     }
   }
 

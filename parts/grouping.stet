@@ -1,5 +1,7 @@
 // The answer for one width, and the bookkeeping that builds it from where each point ended.
 
+part grouping_proofs
+
 // A position has one number for each axis. A point of weight 3 counts as three points of weight 1,
 // and one of weight 0 climbs without pulling on the others.
 pub data Point { position: List<F64>, weight: Int = 1 }
@@ -37,6 +39,8 @@ pub fn tally(points: [Point], width: F64, summits: [Summit], reached: [Size?]) -
   claim result.places_each_once(points.size)
   claim result.conserves_weight(points)
   claim identical(result.width, width)
+  claim result.is_ranked()
+  claim every index, peak in result.peaks { peak.id == index }
 
   var peaks = summits.map(summit => {
     Peak { id: 0, position: summit.position, density: summit.density, members: [], weight: 0 }
@@ -65,13 +69,56 @@ pub fn tally(points: [Point], width: F64, summits: [Summit], reached: [Size?]) -
 
 // Returns, for each point, the index in `peaks` of its peak, or none if it's unsettled.
 pub fn Grouping.labels(self) -> List<Size?> {
-  point_count = @peaks.sum(peak => peak.members.size) + @unsettled.size
-  var labels = List<Size?>.filled(point_count, none)
+  claim every point_count: Size {
+    if @places_each_once(point_count) { result.size == point_count and @is_labeled_by(result) }
+  }
+
+  // The list grows to fit, since a caller may have dropped peaks or built the grouping by hand.
+  var labels = List<Size?>()
+  for done, point in @unsettled {
+    invariant @are_labels_sound(labels)
+      and every earlier in @unsettled[..done] { earlier < labels.size }
+
+    labels.grow_to(point + 1, none)
+  }
+
   for index, peak in @peaks {
-    for member in peak.members { labels[member] = index }
+    invariant @are_labels_sound(labels) and @are_labeled_before(index, labels)
+
+    for done, member in peak.members {
+      invariant @are_labels_sound(labels) and @are_labeled_before(index, labels)
+      invariant are_labeled(peak.members[..done], labels)
+
+      labels.grow_to(member + 1, none)
+      labels[member] = index
+    }
+  }
+
+  prove every point_count: Size {
+    if @places_each_once(point_count) { labels.size == point_count and @is_labeled_by(labels) }
+  } by {
+    labels_agree(self, point_count, labels)
   }
 
   labels
+}
+
+pub spec fn Grouping.is_labeled_by(self, labels: [Size?]) -> Bool {
+  every point in 0..labels.size { @is_label_of(point, labels[point]) }
+}
+
+// A point has a peak's label just if it's one of its members, and has none just if it's unsettled.
+pub spec fn Grouping.is_label_of(self, point: Size, label: Size?) -> Bool {
+  (label is none) == @unsettled.has(point)
+    and (if label is some(index) { index < @peaks.size })
+    and every index, peak in @peaks { (label == index) == peak.members.has(point) }
+}
+
+// Every peak has a member, and none is heavier than one before it.
+pub spec fn Grouping.is_ranked(self) -> Bool {
+  (every peak in @peaks { peak.members.size > 0 }) and every later, peak in @peaks {
+    every earlier in 0..later { @peaks[earlier].weight >= peak.weight }
+  }
 }
 
 // Each of the points is listed exactly once, and nothing else is listed.

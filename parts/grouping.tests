@@ -23,3 +23,9 @@ test "a summit that nobody reached isn't a peak" {
   grouping = tally(weighing([0]), 1.0, summits_at([10.0, 20.0]), [1])
   expect grouping.peaks.map(peak => (peak.id, peak.position[0], peak.members)) == [(0, 20.0, [0])]
 }
+
+test "labels still work after a caller has dropped a peak" {
+  var grouping = tally(weighing([1, 1, 5]), 1.0, summits_at([10.0, 20.0]), [0, 0, 1])
+  _ = grouping.peaks.pop()
+  expect grouping.labels() == [none, none, 0]
+}
