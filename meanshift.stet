@@ -47,6 +47,7 @@ pub type Sweep {
   pub readonly longest_run: Run,
 }
   claim @longest_run.is_longest_in(@levels)
+  claim never_split(@levels)
 
 // Returns the level in the middle of the longest run. Its `width` is the suggested width.
 pub fn Sweep.suggested(self) -> read Grouping {
@@ -112,12 +113,23 @@ pub fn sweep(axes: [Axis], points: [Point], widths: [F64], options: Options = Op
   check_points(axes, points)
   var levels = List<Grouping>(), lives = List<Life>(), climbers = parties.alone(points)
   for width in widths {
+    invariant climbers.party_of.size == points.size and never_split(levels)
+    invariant every earlier in levels {
+      every peak in earlier.peaks { climbers.unite(peak.members) }
+    }
+
     var level = regroup(axes, points, climbers.starts, climbers.party_of, width, options)
     history.follow(
       if levels.last() is some(last) { last.peaks[..] } else { [] },
       edit level,
       edit lives,
     )
+    prove every earlier in levels {
+      every peak in earlier.peaks { level.keeps_together(peak.members) }
+    } by {
+      parties.party_stays_together(climbers, peak.members, level)
+    }
+
     climbers = climbers.after(level)
     levels.push(level)
   }
@@ -151,6 +163,20 @@ fn regroup(
   width: F64,
   options: Options,
 ) -> Grouping fails Problem {
+  claim if succeeds {
+    result.places_each_once(points.size)
+      and result.conserves_weight(points)
+      and result.is_ranked()
+      and result.keeps_parties(party_of)
+      and identical(result.width, width)
+  }
+
+  claim if succeeds {
+    every index, peak in result.peaks { peak.id == index }
+  }
+
+  claim succeeds or fails :out_of_scale(_)
+
   scaled = Space.new(axes, points, width)
   sites = points.map(point => scaled.site_at(point.position, point.weight))
   terrain = Terrain.new(
@@ -213,4 +239,13 @@ spec fn are_well_formed(axes: [Axis], points: [Point]) -> Bool {
         and every x in point.position { x.is_finite() }
     })
     and grouping.total_weight(points) <= Int.max_value()
+}
+
+// The members of a peak are together at every later level.
+spec fn never_split(levels: [Grouping]) -> Bool {
+  every index, later in levels {
+    every earlier in 0..index {
+      every peak in levels[earlier].peaks { later.keeps_together(peak.members) }
+    }
+  }
 }

@@ -41,6 +41,7 @@ pub fn tally(points: [Point], width: F64, summits: [Summit], reached: [Size?]) -
   claim identical(result.width, width)
   claim result.is_ranked()
   claim every index, peak in result.peaks { peak.id == index }
+  claim every peak in result.peaks { are_all_who_reached(peak.members, reached) }
 
   var peaks = summits.map(summit => {
     Peak { id: 0, position: summit.position, density: summit.density, members: [], weight: 0 }
@@ -51,6 +52,12 @@ pub fn tally(points: [Point], width: F64, summits: [Summit], reached: [Size?]) -
     invariant are_placed_once(peaks, unsettled, index)
     invariant are_weighed(peaks, unsettled, unsettled_weight, points)
     invariant peaks.sum(peak => peak.weight) + unsettled_weight == total_weight(points[..index])
+
+    invariant every summit, peak in peaks {
+      every point: Size {
+        peak.members.has(point) == (point < index and reached[point] == summit)
+      }
+    }
 
     if reached[index] is some(summit) {
       peaks[summit].members.push(index)
@@ -112,6 +119,33 @@ pub spec fn Grouping.is_label_of(self, point: Size, label: Size?) -> Bool {
   (label is none) == @unsettled.has(point)
     and (if label is some(index) { index < @peaks.size })
     and every index, peak in @peaks { (label == index) == peak.members.has(point) }
+}
+
+// These points are all in one peak, or are all unsettled.
+pub spec fn Grouping.keeps_together(self, members: [Size]) -> Bool {
+  are_among(members, @unsettled) or any peak in @peaks { are_among(members, peak.members) }
+}
+
+pub spec fn are_among(members: [Size], others: [Size]) -> Bool {
+  every member in members { others.has(member) }
+}
+
+// No peak has one point of a party without the rest.
+pub spec fn Grouping.keeps_parties(self, party_of: [Size]) -> Bool {
+  every peak in @peaks {
+    every member in peak.members {
+      member < party_of.size and every other, party in party_of {
+        if party == party_of[member] { peak.members.has(other) }
+      }
+    }
+  }
+}
+
+pub spec fn are_all_who_reached(members: [Size], reached: [Size?]) -> Bool {
+  every member in members {
+    member < reached.size
+      and every other, summit in reached { members.has(other) == (summit == reached[member]) }
+  }
 }
 
 // Every peak has a member, and none is heavier than one before it.

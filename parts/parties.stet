@@ -12,9 +12,27 @@ pub fn alone(points: [Point]) -> Parties {
 
 // Makes a party of each of the level's peaks. A party that's unsettled there stays as it was.
 pub fn Parties.after(self, level: Grouping) -> Parties {
+  proved require level.places_each_once(@party_of.size), level.keeps_parties(@party_of)
+
+  // Parties only ever join.
+  claim result.party_of.size == @party_of.size
+  claim every a in 0..@party_of.size {
+    every b in 0..@party_of.size {
+      if @party_of[a] == @party_of[b] { result.party_of[a] == result.party_of[b] }
+    }
+  }
+
+  claim every peak in level.peaks { result.unite(peak.members) }
+
+  labels = level.labels()
   var starts = level.peaks.map(peak => Point { position: peak.position, weight: peak.weight })
   var party_of = List<Size>(), renumbered = List<Size?>.filled(@starts.size, none)
-  for point, label in level.labels() {
+  for point, label in labels {
+    invariant party_of.size == point
+    invariant every done in 0..point {
+      party_of[done] == (labels[done] else renumbered[@party_of[done]])
+    }
+
     party = @party_of[point]
     if (label else renumbered[party]) is some(next_party) {
       party_of.push(next_party)
@@ -26,4 +44,24 @@ pub fn Parties.after(self, level: Grouping) -> Parties {
   }
 
   Parties { starts, party_of }
+}
+
+// These points are all in one party.
+pub spec fn Parties.unite(self, members: [Size]) -> Bool {
+  every member in members {
+    member < @party_of.size
+      and members[0] < @party_of.size
+      and @party_of[member] == @party_of[members[0]]
+  }
+}
+
+pub proof fn party_stays_together(parties: Parties, members: [Size], level: Grouping) {
+  require parties.unite(members)
+  require level.places_each_once(parties.party_of.size), level.keeps_parties(parties.party_of)
+
+  claim level.keeps_together(members)
+
+  prove every member in members { level.lists(member) } by {
+    grouping.find_owner(level, parties.party_of.size, member)
+  }
 }
