@@ -48,6 +48,7 @@ pub type Sweep {
 }
   claim @longest_run.is_longest_in(@levels)
   claim never_split(@levels)
+  claim history.are_true_lives(@lives, @levels)
 
 // Returns the level in the middle of the longest run. Its `width` is the suggested width.
 pub fn Sweep.suggested(self) -> read Grouping {
@@ -112,18 +113,20 @@ pub fn sweep(axes: [Axis], points: [Point], widths: [F64], options: Options = Op
   check_widths(widths)
   check_points(axes, points)
   var levels = List<Grouping>(), lives = List<Life>(), climbers = parties.alone(points)
-  for width in widths {
+  for index, width in widths {
+    invariant levels.size == index
+      and every done, level in levels { identical(level.width, widths[done]) }
+    invariant every level in levels {
+      level.places_each_once(points.size) and level.conserves_weight(points) and level.is_ranked()
+    }
+
+    invariant history.are_true_lives(lives, levels)
     invariant climbers.party_of.size == points.size and never_split(levels)
     invariant every earlier in levels {
       every peak in earlier.peaks { climbers.unite(peak.members) }
     }
 
     var level = regroup(axes, points, climbers.starts, climbers.party_of, width, options)
-    history.follow(
-      if levels.last() is some(last) { last.peaks[..] } else { [] },
-      edit level,
-      edit lives,
-    )
     prove every earlier in levels {
       every peak in earlier.peaks { level.keeps_together(peak.members) }
     } by {
@@ -131,6 +134,10 @@ pub fn sweep(axes: [Axis], points: [Point], widths: [F64], options: Options = Op
     }
 
     climbers = climbers.after(level)
+    spec earlier_lives = lives
+    previous = if levels.last() is some(last) { last.peaks[..] } else { [] }
+    history.follow(previous, edit level, edit lives)
+    proof history.lives_stay_true(levels, level, earlier_lives, lives)
     levels.push(level)
   }
 

@@ -2,6 +2,8 @@
 
 import ./grouping { Grouping, Peak }
 
+part history_proofs
+
 // What became of a peak at the first width after its last.
 pub type Fate =
   // There was no such width.
@@ -14,16 +16,62 @@ pub type Fate =
 // The tested widths at which a peak was found, which are the first, the last and all between.
 pub data Life { first_width: F64, last_width: F64, fate: Fate }
 
-// Gives each of the next level's peaks its id, and brings the lives up to that level. Points that
-// share a previous peak have to be together in the next level too.
+// Gives each of the next level's peaks its id, and brings the lives up to that level.
 pub fn follow(previous: [Peak], edit next: Grouping, edit lives: List<Life>) {
+  proved require have_own_ids(previous, lives.size)
+  proved require any point_count: Size { next.places_each_once(point_count) }
+  proved require every peak in previous {
+    peak.members.size > 0 and next.keeps_together(peak.members) and lives[peak.id].fate == :survived
+  }
+
+  claim is_renumbering(next, old next)
+  claim is_true_step(previous, next, old lives, lives)
+
+  spec before = next
+  spec old_lives = lives
   labels = next.labels()
-  var inherited = List<Size?>.filled(next.peaks.size, none)
+  successors = previous.map(peak => labels[peak.members[0]])
+  prove before.is_labeled_by(labels)
+  prove every peak in previous {
+    every member in peak.members { member < labels.size }
+  } by {
+    grouping.find_owner(before, labels.size, member)
+  }
+
+  prove every index, peak in previous { is_successor(successors[index], peak, before) }
+  inherited = pass_on_ids(previous, successors, next.peaks.size, next.width, edit lives)
+  spec passed = lives
+  ids = fill_in_ids(inherited, next.width, edit lives)
+  for index, edit peak in next.peaks { peak.id = ids[index] }
+  proof step_is_true(previous, before, next, successors, inherited, ids, old_lives, passed, lives)
+}
+
+// Ends or extends the life of each previous peak, given the index of the next peak that has its
+// members. Returns the id that each of the next peaks inherits, if any.
+fn pass_on_ids(
+  previous: [Peak],
+  successors: [Size?],
+  next_count: Size,
+  width: F64,
+  edit lives: List<Life>,
+) -> List<Size?> {
+  proved require have_own_ids(previous, lives.size), successors.size == previous.size
+  proved require every successor in successors {
+    if successor is some(index) { index < next_count }
+  }
+
+  claim result.size == next_count
+  claim are_passed_on(previous, successors, previous.size, result, width, old lives, lives)
+
+  var inherited = List<Size?>.filled(next_count, none)
 
   // The heaviest peak comes first, so it's the one that lives on in a merge.
-  for peak in previous {
+  for index, peak in previous {
+    invariant inherited.size == next_count
+    invariant are_passed_on(previous, successors, index, inherited, width, old lives, lives)
+
     edit life = lives[peak.id]
-    successor = labels[peak.members[0]] else {
+    successor = successors[index] else {
       life.fate = :unsettled
       continue
     }
@@ -32,14 +80,78 @@ pub fn follow(previous: [Peak], edit next: Grouping, edit lives: List<Life>) {
       life.fate = :merged_into(survivor)
     } else {
       inherited[successor] = peak.id
-      life.last_width = next.width
+      life.last_width = width
     }
   }
 
-  for index, edit peak in next.peaks {
-    peak.id = inherited[index] else {
-      lives.push(Life { first_width: next.width, last_width: next.width, fate: :survived })
-      lives.size - 1
+  inherited
+}
+
+// Begins a life for each peak that inherited no id, and returns every peak's id.
+fn fill_in_ids(inherited: [Size?], width: F64, edit lives: List<Life>) -> List<Size> {
+  claim result.size == inherited.size and are_filled_in(inherited, result, width, old lives, lives)
+
+  var ids = List<Size>()
+  for index, id in inherited {
+    invariant ids.size == index and are_filled_in(inherited, ids, width, old lives, lives)
+
+    ids.push(id else lives.size)
+    if id is none {
+      lives.push(Life { first_width: width, last_width: width, fate: :survived })
     }
   }
+
+  ids
+}
+
+// The claims use these terms, which are never compiled.
+
+// The lives say just what the levels show.
+pub spec fn are_true_lives(lives: [Life], levels: [Grouping]) -> Bool {
+  (every level in levels { have_own_ids(level.peaks, lives.size) })
+    and (every id in 0..lives.size { has_true_range(lives[id], id, levels) })
+    and every index, level in levels {
+      every peak in level.peaks {
+        if index + 1 < levels.size {
+          is_true_outcome(peak, lives[peak.id], levels[index + 1])
+        } else {
+          lives[peak.id].fate == :survived
+        }
+      }
+    }
+}
+
+// Each peak has a life, and no two have the same one.
+pub spec fn have_own_ids(peaks: [Peak], life_count: Int) -> Bool {
+  every index, peak in peaks {
+    peak.id < life_count and every earlier in 0..index { peaks[earlier].id != peak.id }
+  }
+}
+
+// Both ends of the range are tested widths, and the peak is at just the levels that are in it.
+spec fn has_true_range(life: Life, id: Int, levels: [Grouping]) -> Bool {
+  life.first_width <= life.last_width
+    and (any level in levels { level.width == life.first_width })
+    and (any level in levels { level.width == life.last_width })
+    and every level in levels {
+      has_id(level.peaks, id) == (life.first_width <= level.width <= life.last_width)
+    }
+}
+
+// At the next level, a peak either lives on with all its members, or they're where its fate says.
+spec fn is_true_outcome(peak: Peak, life: Life, next: Grouping) -> Bool {
+  if has_id(next.peaks, peak.id) { return has_peak_with(next, peak.id, peak.members) }
+  match life.fate {
+    :survived => false
+    :merged_into(id) => has_peak_with(next, id, peak.members)
+    :unsettled => grouping.are_among(peak.members, next.unsettled)
+  }
+}
+
+spec fn has_id(peaks: [Peak], id: Int) -> Bool {
+  any peak in peaks { peak.id == id }
+}
+
+spec fn has_peak_with(level: Grouping, id: Int, members: [Size]) -> Bool {
+  any peak in level.peaks { peak.id == id and grouping.are_among(members, peak.members) }
 }
