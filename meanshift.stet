@@ -76,7 +76,7 @@ pub fn find_peaks(
   }
 
   claim if is_usable(width) and are_well_formed(axes, points) {
-    succeeds or fails :out_of_scale(_)
+    if space.are_in_scale(axes, points, width) { succeeds } else { fails :out_of_scale(_) }
   } else {
     fails
   }
@@ -105,7 +105,11 @@ pub fn sweep(axes: [Axis], points: [Point], widths: [F64], options: Options = Op
   }
 
   claim if are_usable_and_rising(widths) and are_well_formed(axes, points) {
-    succeeds or fails :out_of_scale(_)
+    if every width in widths { space.are_in_scale(axes, points, width) } {
+      succeeds
+    } else {
+      fails :out_of_scale(_)
+    }
   } else {
     fails
   }
@@ -120,6 +124,7 @@ pub fn sweep(axes: [Axis], points: [Point], widths: [F64], options: Options = Op
       level.places_each_once(points.size) and level.conserves_weight(points) and level.is_ranked()
     }
 
+    invariant every done in 0..index { space.are_in_scale(axes, points, widths[done]) }
     invariant history.are_true_lives(lives, levels)
     invariant climbers.party_of.size == points.size and never_split(levels)
     invariant every earlier in levels {
@@ -170,6 +175,8 @@ fn regroup(
   width: F64,
   options: Options,
 ) -> Grouping fails Problem {
+  proved require every point in points { point.position.size == axes.size }
+
   claim if succeeds {
     result.places_each_once(points.size)
       and result.conserves_weight(points)
@@ -182,7 +189,7 @@ fn regroup(
     every index, peak in result.peaks { peak.id == index }
   }
 
-  claim succeeds or fails :out_of_scale(_)
+  claim if space.are_in_scale(axes, points, width) { succeeds } else { fails :out_of_scale(_) }
 
   scaled = Space.new(axes, points, width)
   sites = points.map(point => scaled.site_at(point.position, point.weight))
@@ -239,7 +246,7 @@ spec fn are_usable_and_rising(widths: [F64]) -> Bool {
 }
 
 spec fn are_well_formed(axes: [Axis], points: [Point]) -> Bool {
-  (every axis in axes { axis.is_valid() })
+  (every axis in axes { axis.is_well_formed() })
     and (every point in points {
       point.weight >= 0
         and point.position.size == axes.size

@@ -14,6 +14,7 @@ const farthest_place = 1e300
 
 // On a circle that's more widths around than this, rounding alone could keep a climb from settling.
 const longest_circle = 1e12
+const shortest_circle = 1e-300
 
 pub type Axis { unit: F64, cycle: Interval? }
 
@@ -30,6 +31,8 @@ pub fn Axis.wrapping(low: F64, high: F64, unit: F64 = 1.0) -> Axis {
 }
 
 pub fn Axis.is_valid(self) -> Bool {
+  claim result == @is_well_formed()
+
   if @cycle is some(cycle) and not is_positive(cycle.length()) { return false }
   is_positive(@unit)
 }
@@ -62,18 +65,25 @@ pub type Space {
 
 // The axes have to be valid, and each point needs a finite number for each of them.
 pub fn Space.new(axes: [Axis], points: [Point], width: F64) -> Space fails Problem {
+  proved require every point in points { point.position.size == axes.size }
+
+  claim if are_in_scale(axes, points, width) { succeeds } else { fails :out_of_scale(_) }
+
   var rulers = List<Ruler>(), dimensions = 0
   for index, axis in axes {
     scale = axis.unit * width
     if not F64.smallest_normal() <= scale <= F64.max_value() { fail :out_of_scale(index) }
     if axis.cycle is some(cycle) {
       around = cycle.length() / scale
-      if not 1.0 / farthest_place <= around <= longest_circle { fail :out_of_scale(index) }
+      if not shortest_circle <= around <= longest_circle { fail :out_of_scale(index) }
       rulers.push(:ring(cycle, Circle { index: dimensions, radius: around / tau }))
       dimensions += 2
     } else {
+      if points.any(point => point.position[index].abs() / scale > farthest_place) {
+        fail :out_of_scale(index)
+      }
+
       extent = extent_of(points, index)
-      if max(-extent.low, extent.high) / scale > farthest_place { fail :out_of_scale(index) }
       rulers.push(:line(Line { index: dimensions, scale, extent }))
       dimensions += 1
     }
@@ -118,4 +128,53 @@ pub fn Space.position_of(self, place: [F64]) -> List<F64> {
     :line(line) => (place[line.index] * line.scale).clamp(line.extent.low, line.extent.high)
     :ring(cycle, circle) => cycle.value_at(place[circle.index + 1].atan2(place[circle.index]))
   })
+}
+
+// The claims use these terms, which are never compiled. Their numbers come from NOTES.md, and not
+// from the constants that they check.
+
+pub spec fn Axis.is_well_formed(self) -> Bool {
+  0.0 < @unit < F64.infinity()
+    and (if @cycle is some(cycle) { 0.0 < cycle.high - cycle.low < F64.infinity() })
+}
+
+pub spec fn are_in_scale(axes: [Axis], points: [Point], width: F64) -> Bool {
+  every index, axis in axes { axis.is_in_scale(index, points, width) }
+}
+
+spec fn Axis.is_in_scale(self, index: Size, points: [Point], width: F64) -> Bool {
+  scale = @unit * width
+  if not F64.smallest_normal() <= scale <= F64.max_value() { return false }
+  if @cycle is some(cycle) { return 1e-300 <= (cycle.high - cycle.low) / scale <= 1e12 }
+  every point in points {
+    index < point.position.size and not point.position[index].abs() / scale > 1e300
+  }
+}
+
+// The unit and the width are within a factor of 1e12 of 1, and no value is beyond 1e30. A cycle is
+// between a trillionth of a width and a hundred billion widths around.
+pub spec fn are_everyday(axes: [Axis], points: [Point], width: F64) -> Bool {
+  1e-12 <= width <= 1e12
+    and (every point in points {
+      every x in point.position { x.abs() <= 1e30 }
+    })
+    and every axis in axes { axis.is_everyday(width) }
+}
+
+spec fn Axis.is_everyday(self, width: F64) -> Bool {
+  1e-12 <= @unit <= 1e12
+    and (if @cycle is some(cycle) { 1e-12 <= (cycle.high - cycle.low) / (@unit * width) <= 1e11 })
+}
+
+// The limits on scale refuse nothing that a program is likely to measure.
+pub proof fn everyday_numbers_are_in_scale(axes: [Axis], points: [Point], width: F64) {
+  require every point in points { point.position.size == axes.size }
+  require are_everyday(axes, points, width)
+
+  claim are_in_scale(axes, points, width)
+
+  prove every index, axis in axes { axis.is_in_scale(index, points, width) } by {
+    prove 1e-25 <= axis.unit * width <= 1e25
+    prove every point in points { point.position[index].abs() / (axis.unit * width) <= 1e56 }
+  }
 }

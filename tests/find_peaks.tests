@@ -136,3 +136,10 @@ test "a saddle isn't a peak, whichever way it faces" {
     expect find_peaks(plane, points, 1.0).peaks.map(peak => peak.weight) == [101, 100]
   }
 }
+
+test "the limits on scale are where NOTES.md puts them" {
+  expect find_peaks(line, at([each(1e300, -1e300)]), 1.0).peaks.size == 1
+  expect find_peaks(line, at([0.0, each(1.1e300, -1.1e300)]), 1.0) fails :out_of_scale(0)
+  expect find_peaks([Axis.wrapping(0.0, each(1e12, 1e-300))], at([0.0]), 1.0).peaks.size == 1
+  expect find_peaks([Axis.wrapping(0.0, each(1.1e12, 0.9e-300))], [], 1.0) fails :out_of_scale(0)
+}
