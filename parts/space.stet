@@ -9,6 +9,8 @@ import ./grouping { Point }
 import ./problem { Problem }
 import ./terrain { Circle }
 
+part space_proofs
+
 // This leaves a place room to be divided by a cell's side without overflow.
 const farthest_place = 1e300
 
@@ -41,9 +43,24 @@ pub fn is_positive(x: F64) -> Bool { x.is_finite() and x > 0.0 }
 
 fn Interval.length(self) -> F64 { @high - @low }
 
-fn Interval.angle_of(self, value: F64) -> F64 {
+// How far a value is past the wraparound. It's negative for one that's just short of it.
+fn Interval.offset_of(self, value: F64) -> F64 {
+  claim if @low <= value <= @high and @low.abs() <= 1e29 and @high.abs() <= 1e29 {
+    result.abs() <= value - @low and result.abs() <= @high - value
+  }
+
+  if @low <= value <= @high {
+    (past_low, short_of_high) = (value - @low, @high - value)
+    return if past_low <= short_of_high { past_low } else { -short_of_high }
+  }
+
   // Each is reduced first, since their plain difference could overflow or lose the fraction.
-  (value.floor_mod(@length()) - @low.floor_mod(@length())) / @length() * tau
+  value.floor_mod(@length()) - @low.floor_mod(@length())
+}
+
+fn Interval.place_on(self, radius: F64, value: F64) -> (F64, F64) {
+  angle = @offset_of(value) / @length() * tau
+  (radius * angle.cos(), radius * angle.sin())
 }
 
 fn Interval.value_at(self, angle: F64) -> F64 {
@@ -62,15 +79,24 @@ pub type Space {
   // How many numbers a place has.
   pub readonly dimensions: Size,
 }
+  claim are_laid_out(@rulers, @dimensions)
 
 // The axes have to be valid, and each point needs a finite number for each of them.
 pub fn Space.new(axes: [Axis], points: [Point], width: F64) -> Space fails Problem {
   proved require every point in points { point.position.size == axes.size }
 
   claim if are_in_scale(axes, points, width) { succeeds } else { fails :out_of_scale(_) }
+  claim if succeeds {
+    result.rulers.size == axes.size and bend_cycles(result.rulers, axes, width)
+  }
 
   var rulers = List<Ruler>(), dimensions = 0
   for index, axis in axes {
+    invariant rulers.size == index
+      and are_laid_out(rulers, dimensions)
+      and bend_cycles(rulers, axes, width)
+    invariant every done in 0..index { axes[done].is_in_scale(done, points, width) }
+
     scale = axis.unit * width
     if not F64.smallest_normal() <= scale <= F64.max_value() { fail :out_of_scale(index) }
     if axis.cycle is some(cycle) {
@@ -107,14 +133,20 @@ pub fn Space.circles(self) -> List<Circle> {
 }
 
 pub fn Space.site_at(self, position: [F64], weight: Int) -> Site {
+  claim result.place.size == @dimensions
+  claim every axis, ruler in @rulers { ruler.puts(position, axis, result.place) }
+
   var place = List.filled(@dimensions, 0.0)
   for axis, ruler in @rulers {
+    invariant place.size == @dimensions
+      and every done in 0..axis { @rulers[done].puts(position, done, place) }
+
     match ruler {
       :line(line) => place[line.index] = position[axis] / line.scale
       :ring(cycle, circle) => {
-        angle = cycle.angle_of(position[axis])
-        place[circle.index] = circle.radius * angle.cos()
-        place[circle.index + 1] = circle.radius * angle.sin()
+        (x, y) = cycle.place_on(circle.radius, position[axis])
+        place[circle.index] = x
+        place[circle.index + 1] = y
       }
     }
   }
@@ -164,17 +196,4 @@ pub spec fn are_everyday(axes: [Axis], points: [Point], width: F64) -> Bool {
 spec fn Axis.is_everyday(self, width: F64) -> Bool {
   1e-12 <= @unit <= 1e12
     and (if @cycle is some(cycle) { 1e-12 <= (cycle.high - cycle.low) / (@unit * width) <= 1e11 })
-}
-
-// The limits on scale refuse nothing that a program is likely to measure.
-pub proof fn everyday_numbers_are_in_scale(axes: [Axis], points: [Point], width: F64) {
-  require every point in points { point.position.size == axes.size }
-  require are_everyday(axes, points, width)
-
-  claim are_in_scale(axes, points, width)
-
-  prove every index, axis in axes { axis.is_in_scale(index, points, width) } by {
-    prove 1e-25 <= axis.unit * width <= 1e25
-    prove every point in points { point.position[index].abs() / (axis.unit * width) <= 1e56 }
-  }
 }

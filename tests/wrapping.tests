@@ -1,4 +1,4 @@
-import meanshift { Axis, Point, find_peaks }
+import meanshift { Axis, Detail, Options, Point, find_peaks }
 import ./samples { at, clumps, line, members, spots, weighted }
 
 const hours: List<Axis> = [Axis.wrapping(0.0, 24.0)]
@@ -20,6 +20,22 @@ test "values just either side of the wraparound are close at any scale" {
   expect members(found) == [[0, 1]]
   x = found.peaks[0].position[0]
   expect low <= x < high and min(x - low, high - x) < gap / 10.0
+}
+
+test "values across the wraparound share a peak just if they would on a line" (
+  low: i16,
+  size: u8,
+  share: u8,
+  detail: Detail,
+) {
+  (start, length, unit) = (F64(low) / 7.0, 100.0 + F64(size), each(0.5, 3.0))
+  axes = [Axis.straight(), Axis.wrapping(start, start + length, unit)]
+  gap = each(1.9, 2.1)
+  past = gap * unit * F64(share) / 255.0
+  before = start + length * each(-2.0, 0.0, 1.0) + past - gap * unit
+  points = [Point { position: [5.0, before] }, Point { position: [5.0, start + past] }]
+  expect find_peaks(axes, points, 1.0, Options { detail }).peaks.size
+    == if gap < 2.0 { 1 } else { 2 }
 }
 
 test "a value outside the range is wrapped into it" {
