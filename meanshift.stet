@@ -2,6 +2,8 @@
 
 pub module
 
+must only panic explicitly
+
 import ./parts/grid
 import ./parts/grouping { Summit }
 import ./parts/history
@@ -126,6 +128,7 @@ pub fn sweep(axes: [Axis], points: [Point], widths: [F64], options: Options = Op
 
     invariant every done in 0..index { space.are_in_scale(axes, points, widths[done]) }
     invariant history.are_true_lives(lives, levels)
+    invariant climbers.are_in_range() and grouping.have_axes(climbers.starts, axes.size)
     invariant climbers.party_of.size == points.size and never_split(levels)
     invariant every earlier in levels {
       every peak in earlier.peaks { climbers.unite(peak.members) }
@@ -175,7 +178,9 @@ fn regroup(
   width: F64,
   options: Options,
 ) -> Grouping fails Problem {
-  proved require every point in points { point.position.size == axes.size }
+  proved require grouping.have_axes(points, axes.size), grouping.have_axes(starts, axes.size)
+  proved require grouping.have_usable_weights(points)
+  proved require party_of.size == points.size, every party in party_of { party < starts.size }
 
   claim if succeeds {
     result.places_each_once(points.size)
@@ -186,7 +191,7 @@ fn regroup(
   }
 
   claim if succeeds {
-    every index, peak in result.peaks { peak.id == index }
+    every index, peak in result.peaks { peak.id == index and peak.position.size == axes.size }
   }
 
   claim if space.are_in_scale(axes, points, width) { succeeds } else { fails :out_of_scale(_) }
@@ -194,13 +199,14 @@ fn regroup(
   scaled = Space.new(axes, points, width)
   sites = points.map(point => scaled.site_at(point.position, point.weight))
   terrain = Terrain.new(
-    grid.pool(sites, options.detail.cell_side).sites,
+    grid.pool(sites, scaled.dimensions, options.detail.cell_side).sites,
     scaled.dimensions,
     scaled.circles(),
   )
 
   pools = grid.pool(
     starts.map(start => scaled.site_at(start.position, start.weight)),
+    scaled.dimensions,
     options.detail.cell_side,
   )
   ascent = summits.ascend(terrain, pools.sites, options.max_steps)

@@ -12,7 +12,8 @@ const cell_side = 2.0
 // Looking at this many sites costs less than narrowing them down on another axis.
 const few_sites = 32
 
-pub data Site { place: List<F64>, weight: Int }
+// The weight only pulls, so it may round. The exact totals come from the points themselves.
+pub data Site { place: List<F64>, weight: F64 }
 
 // The sites from index `start` up to `end`, and a lower bound on their squared distance.
 pub data Span { start: Size, end: Size, squared_gap: F64 }
@@ -24,12 +25,19 @@ pub type Grid {
   // The index that each site had in the list that the grid was made from.
   pub readonly origins: List<Size>,
 }
+  where origins.size == weights.size
+    and columns.all(column => column.size == weights.size)
+    and origins.all(origin => origin < weights.size)
 
 pub fn Grid.new(sites: [Site], dimensions: Size) -> Grid {
-  origins = order_by_cell(sites, cell_side)
+  proved require have_dimensions(sites, dimensions)
+
+  claim result.columns.size == dimensions and result.weights.size == sites.size
+
+  origins = order_by_cell(sites, dimensions, cell_side)
   Grid {
     columns: List.filled_by(dimensions, axis => origins.map(index => sites[index].place[axis])),
-    weights: origins.map(index => F64(sites[index].weight)),
+    weights: origins.map(index => sites[index].weight),
     origins,
   }
 }
@@ -37,6 +45,10 @@ pub fn Grid.new(sites: [Site], dimensions: Size) -> Grid {
 // Returns spans that don't overlap, and that hold every site closer than `radius` to the place.
 // They may hold other sites too.
 pub fn Grid.spans_near(self, place: [F64], radius: F64) -> List<Span> {
+  require place.size == @columns.size
+
+  claim result.all(span => span.end <= @weights.size)
+
   var spans: List<Span> = [Span { start: 0, end: @weights.size, squared_gap: 0.0 }]
   for axis, column in @columns {
     var narrowed = List<Span>()
@@ -62,6 +74,10 @@ pub fn Grid.spans_near(self, place: [F64], radius: F64) -> List<Span> {
 
 // Returns the original index of each site that's closer than `radius` to the place.
 pub fn Grid.neighbors(self, place: [F64], radius: F64) -> List<Size> {
+  require place.size == @columns.size
+
+  claim result.all(index => index < @weights.size)
+
   var found = List<Size>()
   for span in @spans_near(place, radius) {
     for site in span.start..span.end {
@@ -76,6 +92,10 @@ pub fn Grid.neighbors(self, place: [F64], radius: F64) -> List<Size> {
 
 // Drops the cells at either end of a span that are too far from x on the column's axis.
 fn trim(span: Span, column: [F64], x: F64, radius: F64) -> Span {
+  require span.start <= span.end <= column.size
+
+  claim result.end <= span.end
+
   // Rounding can take the gap just past the radius.
   slack = max(squared(radius) - span.squared_gap, 0.0).sqrt()
   first_cell = cell_of(x - slack, cell_side)
@@ -90,6 +110,10 @@ fn trim(span: Span, column: [F64], x: F64, radius: F64) -> Span {
 
 // Adds a span for each occupied cell on the column's axis.
 fn split_by_cell(span: Span, column: [F64], x: F64, edit parts: List<Span>) {
+  proved require span.end <= column.size, parts.all(part => part.end <= column.size)
+
+  claim parts.all(part => part.end <= column.size)
+
   var start = span.start
   while start < span.end {
     decreases span.end - start
@@ -108,10 +132,19 @@ pub data Pools { sites: List<Site>, pool_of: List<Size> }
 
 // Replaces the sites in each cell of the given side by one at their center of weight. With no side,
 // it only joins sites that are at the very same place.
-pub fn pool(sites: [Site], side: F64?) -> Pools {
+pub fn pool(sites: [Site], dimensions: Size, side: F64?) -> Pools {
+  proved require have_dimensions(sites, dimensions)
+
+  claim have_dimensions(result.sites, dimensions)
+  claim result.pool_of.size == sites.size and result.pool_of.all(index => index < result.sites.size)
+
   var pools = Pools { sites: [], pool_of: List.filled(sites.size, 0) }
-  order = order_by_cell(sites, side else cell_side)
+  order = order_by_cell(sites, dimensions, side else cell_side)
   for position, index in order {
+    invariant pools.pool_of.size == sites.size and have_dimensions(pools.sites, dimensions)
+    invariant (position == 0) == pools.sites.is_empty()
+    invariant pools.pool_of.all(pool => pool == 0 or pool < pools.sites.size)
+
     site = sites[index]
     if position > 0 and share_a_pool(sites[order[position - 1]], site, side) {
       pools.sites[pools.sites.size - 1].absorb(site)
@@ -126,6 +159,8 @@ pub fn pool(sites: [Site], side: F64?) -> Pools {
 }
 
 fn share_a_pool(a: Site, b: Site, side: F64?) -> Bool {
+  require a.place.size == b.place.size
+
   size = side else return a.place == b.place
   for axis, x in a.place {
     if cell_of(x, size) != cell_of(b.place[axis], size) { return false }
@@ -135,20 +170,38 @@ fn share_a_pool(a: Site, b: Site, side: F64?) -> Bool {
 }
 
 fn Site.absorb(edit self, other: Site) {
-  if other.weight == 0 { return }
+  require @place.size == other.place.size
+
+  claim @place.size == other.place.size
+
+  if other.weight == 0.0 { return }
   @weight += other.weight
-  share = F64(other.weight) / F64(@weight)
+  share = other.weight / @weight
   for axis, edit x in @place { x += (other.place[axis] - x) * share }
 }
 
 // Ties are broken by place and weight, so that no sum depends on the order of the input.
-fn order_by_cell(sites: [Site], side: F64) -> List<Size> {
+fn order_by_cell(sites: [Site], dimensions: Size, side: F64) -> List<Size> {
+  proved require have_dimensions(sites, dimensions)
+
+  claim result.size == sites.size and result.all(index => index < sites.size)
+
   var order = List<Size>.filled_by(sites.size, index => index)
-  parallel.sort_with(edit order, (a, b) => comes_before(sites[a], sites[b], side))
+  parallel.sort_with(edit order, (a, b) => {
+    // The prover doesn't know which items a parallel sort passes to its comparison.
+    if max(a, b) >= sites.size or sites[a].place.size != sites[b].place.size {
+      panic("the sort only compares the indexes that it was given")
+    }
+
+    comes_before(sites[a], sites[b], side)
+  })
+
   order
 }
 
 fn comes_before(a: Site, b: Site, side: F64) -> Bool {
+  require a.place.size == b.place.size
+
   for axis, x in a.place {
     (cell, other_cell) = (cell_of(x, side), cell_of(b.place[axis], side))
     if cell != other_cell { return cell < other_cell }
@@ -165,3 +218,7 @@ fn comes_before(a: Site, b: Site, side: F64) -> Bool {
 fn cell_of(x: F64, side: F64) -> F64 { (x / side).floor() }
 
 fn squared(x: F64) -> F64 { x * x }
+
+pub spec fn have_dimensions(sites: [Site], dimensions: Int) -> Bool {
+  every site in sites { site.place.size == dimensions }
+}

@@ -20,7 +20,7 @@ fn plain_neighbors(sites: [Site], place: [F64], radius: F64) -> List<Size> {
 
 test "the grid finds the neighbors that a full search does" (seed: u32, dimensions: Dimensions) {
   var rng = random.new(seed)
-  sites = List.filled_by(400, _ => Site { place: lattice_place(edit rng, dimensions), weight: 1 })
+  sites = List.filled_by(400, _ => Site { place: lattice_place(edit rng, dimensions), weight: 1.0 })
   grid = Grid.new(sites, dimensions)
   for radius in [0.5, 2.0, 4.0, 4.5] {
     on_lattice = lattice_place(edit rng, dimensions)
@@ -31,13 +31,13 @@ test "the grid finds the neighbors that a full search does" (seed: u32, dimensio
 }
 
 test "a search looks at few of the sites" {
-  sites = List.filled_by(10_000, i => Site { place: [F64(i / 100), F64(i % 100)], weight: 1 })
+  sites = List.filled_by(10_000, i => Site { place: [F64(i / 100), F64(i % 100)], weight: 1.0 })
   spans = Grid.new(sites, 2).spans_near([50.5, 50.5], 4.0)
   expect spans.sum(span => span.end - span.start) <= 100
 }
 
 test "sites far beyond the range of an Int are told apart" {
-  sites = List.filled_by(99, i => Site { place: [F64(i % 3 - 1) * 1e300, 0.0], weight: 1 })
+  sites = List.filled_by(99, i => Site { place: [F64(i % 3 - 1) * 1e300, 0.0], weight: 1.0 })
   expect Grid.new(sites, 2).neighbors([1e300, 1.0], 4.0) == List.filled_by(33, i => 3 * i + 2)
 }
 
@@ -46,17 +46,17 @@ test "an empty grid has no neighbors" {
 }
 
 fn on_a_line(sites: [(F64, Int)]) -> List<Site> {
-  sites.map(((x, weight)) => Site { place: [x], weight })
+  sites.map(((x, weight)) => Site { place: [x], weight: F64(weight) })
 }
 
 test "with no side, only sites at the same place are pooled" {
-  pools = pool(on_a_line([(0.3, 1), (0.30001, 2), (0.3, 4)]), none)
+  pools = pool(on_a_line([(0.3, 1), (0.30001, 2), (0.3, 4)]), 1, none)
   expect pools.sites == on_a_line([(0.3, 5), (0.30001, 2)])
   expect pools.pool_of == [0, 1, 0]
 }
 
 test "a cell's sites are pooled at their center of weight" {
-  pools = pool(on_a_line([(1.0, 1), (0.0, 1), (0.5, 3), (0.9, 0), (-0.5, 0), (-0.25, 0)]), 1.0)
+  pools = pool(on_a_line([(1.0, 1), (0.0, 1), (0.5, 3), (0.9, 0), (-0.5, 0), (-0.25, 0)]), 1, 1.0)
   expect pools.sites == on_a_line([(-0.5, 0), (0.375, 4), (1.0, 1)])
   expect pools.pool_of == [2, 1, 1, 1, 0, 0]
 }

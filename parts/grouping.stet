@@ -35,11 +35,16 @@ pub data Summit { position: List<F64>, density: F64 }
 // reached is left out.
 pub fn tally(points: [Point], width: F64, summits: [Summit], reached: [Size?]) -> Grouping {
   require reached.size == points.size
+  proved require are_below(reached, summits.size), have_usable_weights(points)
 
   claim result.places_each_once(points.size)
   claim result.conserves_weight(points)
   claim identical(result.width, width)
   claim result.is_ranked()
+  claim every peak in result.peaks {
+    any summit in summits { identical(peak.position, summit.position) }
+  }
+
   claim every index, peak in result.peaks { peak.id == index }
   claim every peak in result.peaks { are_all_who_reached(peak.members, reached) }
 
@@ -59,6 +64,9 @@ pub fn tally(points: [Point], width: F64, summits: [Summit], reached: [Size?]) -
       }
     }
 
+    invariant unsettled_weight >= 0 and every peak in peaks { peak.weight >= 0 }
+
+    prove total_weight(points[..index]) + point.weight <= total_weight(points)
     if reached[index] is some(summit) {
       peaks[summit].members.push(index)
       peaks[summit].weight += point.weight
@@ -164,6 +172,20 @@ pub spec fn Grouping.places_each_once(self, point_count: Int) -> Bool {
 pub spec fn Grouping.conserves_weight(self, points: [Point]) -> Bool {
   are_weighed(@peaks, @unsettled, @unsettled_weight, points)
     and @peaks.sum(peak => peak.weight) + @unsettled_weight == total_weight(points)
+}
+
+pub spec fn are_below(indexes: [Size?], limit: Int) -> Bool {
+  every item in indexes {
+    if item is some(index) { index < limit }
+  }
+}
+
+pub spec fn have_axes(points: [Point], axis_count: Int) -> Bool {
+  every point in points { point.position.size == axis_count }
+}
+
+pub spec fn have_usable_weights(points: [Point]) -> Bool {
+  (every point in points { point.weight >= 0 }) and total_weight(points) <= Int.max_value()
 }
 
 pub spec fn total_weight(points: [Point]) -> Int { points.sum(point => point.weight) }

@@ -21,7 +21,7 @@ pub fn follow(previous: [Peak], edit next: Grouping, edit lives: List<Life>) {
   proved require have_own_ids(previous, lives.size)
   proved require any point_count: Size { next.places_each_once(point_count) }
   proved require every peak in previous {
-    peak.members.size > 0 and next.keeps_together(peak.members) and lives[peak.id].fate == :survived
+    peak.members.size > 0 and next.keeps_together(peak.members)
   }
 
   claim is_renumbering(next, old next)
@@ -30,7 +30,6 @@ pub fn follow(previous: [Peak], edit next: Grouping, edit lives: List<Life>) {
   spec before = next
   spec old_lives = lives
   labels = next.labels()
-  successors = previous.map(peak => labels[peak.members[0]])
   prove before.is_labeled_by(labels)
   prove every peak in previous {
     every member in peak.members { member < labels.size }
@@ -38,6 +37,7 @@ pub fn follow(previous: [Peak], edit next: Grouping, edit lives: List<Life>) {
     grouping.find_owner(before, labels.size, member)
   }
 
+  successors = previous.map(peak => labels[peak.members[0]])
   prove every index, peak in previous { is_successor(successors[index], peak, before) }
   inherited = pass_on_ids(previous, successors, next.peaks.size, next.width, edit lives)
   spec passed = lives

@@ -12,7 +12,14 @@ pub fn alone(points: [Point]) -> Parties {
 
 // Makes a party of each of the level's peaks. A party that's unsettled there stays as it was.
 pub fn Parties.after(self, level: Grouping) -> Parties {
+  proved require @are_in_range()
   proved require level.places_each_once(@party_of.size), level.keeps_parties(@party_of)
+
+  claim result.are_in_range()
+  claim every start in result.starts {
+    (any peak in level.peaks { start.position.size == peak.position.size })
+      or any earlier in @starts { start.position.size == earlier.position.size }
+  }
 
   // Parties only ever join.
   claim result.party_of.size == @party_of.size
@@ -44,6 +51,10 @@ pub fn Parties.after(self, level: Grouping) -> Parties {
   }
 
   Parties { starts, party_of }
+}
+
+pub spec fn Parties.are_in_range(self) -> Bool {
+  every party in @party_of { party < @starts.size }
 }
 
 // These points are all in one party.

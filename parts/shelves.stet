@@ -5,7 +5,7 @@
 
 import parallel
 import ./grid { Grid }
-import ./terrain { Terrain, Top }
+import ./terrain { Terrain, Top, have_dimensions }
 
 // A walk's stepping stones are the sites, pooled in cells of this side. They don't depend on where
 // the climbs began, which matters in a sweep, where a whole floor may have just one start.
@@ -25,9 +25,13 @@ data Ground { stones: Grid, footings: List<Top> }
 pub data Survey { is_shelf: List<Bool>, plateaus: List<Top> }
 
 pub fn survey(terrain: Terrain, peaks: [Top], max_steps: Int) -> Survey {
+  proved require have_dimensions(peaks, terrain.dimensions)
+
+  claim result.is_shelf.size == peaks.size and have_dimensions(result.plateaus, terrain.dimensions)
+
   is_level = parallel.map(peaks, peak => terrain.is_level(peak, max_steps))
   if not is_level.has(true) { return Survey { is_shelf: is_level, plateaus: [] } }
-  stones = grid.pool(terrain.sites, stone_side).sites
+  stones = grid.pool(terrain.sites, terrain.dimensions, stone_side).sites
   ground = Ground {
     stones: Grid.new(stones, terrain.dimensions),
     footings: parallel.map(stones, stone => terrain.end_of_climb(stone.place, max_steps)),
@@ -49,6 +53,17 @@ pub fn survey(terrain: Terrain, peaks: [Top], max_steps: Int) -> Survey {
 // Walks the ground that's level with a peak, given the answers for the peaks before it. Each stone
 // notes the peak whose walk crossed it, so that many peaks on one floor cost no more than one.
 fn Ground.leads_higher(self, peak: Top, earlier: [Bool], edit crossed_by: [Size?]) -> Bool {
+  proved require @footings.size == crossed_by.size == @stones.weights.size
+  proved require peak.place.size == @stones.columns.size,
+    have_dimensions(@footings, @stones.columns.size)
+  proved require every walker in crossed_by {
+    if walker is some(index) { index <= earlier.size }
+  }
+
+  claim every walker in crossed_by {
+    if walker is some(index) { index <= earlier.size }
+  }
+
   var frontier: List<List<F64>> = [peak.place]
   while frontier.pop() is some(place) {
     for stone in @stones.neighbors(place, stride) {

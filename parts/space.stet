@@ -83,11 +83,11 @@ pub type Space {
 
 // The axes have to be valid, and each point needs a finite number for each of them.
 pub fn Space.new(axes: [Axis], points: [Point], width: F64) -> Space fails Problem {
-  proved require every point in points { point.position.size == axes.size }
+  proved require grouping.have_axes(points, axes.size)
 
   claim if are_in_scale(axes, points, width) { succeeds } else { fails :out_of_scale(_) }
   claim if succeeds {
-    result.rulers.size == axes.size and bend_cycles(result.rulers, axes, width)
+    result.axis_count() == axes.size and bend_cycles(result.rulers, axes, width)
   }
 
   var rulers = List<Ruler>(), dimensions = 0
@@ -119,6 +119,8 @@ pub fn Space.new(axes: [Axis], points: [Point], width: F64) -> Space fails Probl
 }
 
 fn extent_of(points: [Point], axis: Size) -> Interval {
+  proved require every point in points { axis < point.position.size }
+
   var extent = Interval { low: F64.infinity(), high: -F64.infinity() }
   for point in points {
     extent.low = min(extent.low, point.position[axis])
@@ -129,10 +131,14 @@ fn extent_of(points: [Point], axis: Size) -> Interval {
 }
 
 pub fn Space.circles(self) -> List<Circle> {
+  claim every circle in result { circle.index + 1 < @dimensions }
+
   @rulers.filter_map(ruler => if ruler is :ring(_, circle) { circle } else { none })
 }
 
 pub fn Space.site_at(self, position: [F64], weight: Int) -> Site {
+  require position.size == @rulers.size
+
   claim result.place.size == @dimensions
   claim every axis, ruler in @rulers { ruler.puts(position, axis, result.place) }
 
@@ -151,10 +157,14 @@ pub fn Space.site_at(self, position: [F64], weight: Int) -> Site {
     }
   }
 
-  Site { place, weight }
+  Site { place, weight: F64(weight) }
 }
 
 pub fn Space.position_of(self, place: [F64]) -> List<F64> {
+  require place.size == @dimensions
+
+  claim result.size == @axis_count()
+
   @rulers.map(ruler => match ruler {
     // An average lies among the points, but rounding could turn a color's 255 into a little more.
     :line(line) => (place[line.index] * line.scale).clamp(line.extent.low, line.extent.high)
@@ -164,6 +174,8 @@ pub fn Space.position_of(self, place: [F64]) -> List<F64> {
 
 // The claims use these terms, which are never compiled. Their numbers come from NOTES.md, and not
 // from the constants that they check.
+
+pub spec fn Space.axis_count(self) -> Int { @rulers.size }
 
 pub spec fn Axis.is_well_formed(self) -> Bool {
   0.0 < @unit < F64.infinity()

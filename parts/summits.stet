@@ -3,8 +3,9 @@
 import graph
 import parallel
 import ./grid { Grid, Site }
+import ./grouping { are_below }
 import ./shelves
-import ./terrain { Terrain, Top }
+import ./terrain { Terrain, Top, have_dimensions }
 
 // Climbs that end in one cell of this side are treated as one from then on. Without that, joining
 // the thousands that end at a large peak would take quadratic time.
@@ -17,11 +18,16 @@ const join_distance = 0.5
 pub data Ascent { tops: List<Top>, reached: List<Size?> }
 
 pub fn ascend(terrain: Terrain, starts: [Site], max_steps: Int) -> Ascent {
+  proved require grid.have_dimensions(starts, terrain.dimensions)
+
+  claim have_dimensions(result.tops, terrain.dimensions)
+  claim result.reached.size == starts.size and are_below(result.reached, result.tops.size)
+
   (rests, rest_of) = compact(parallel.map(starts, start => rest_from(terrain, start, max_steps)))
-  pools = grid.pool(rests, resting_cell)
+  pools = grid.pool(rests, terrain.dimensions, resting_cell)
   (tops, top_of) =
     compact(parallel.map(pools.sites, rest => terrain.top_from(rest.place, max_steps)))
-  (joined, joined_of) = join_close(tops)
+  (joined, joined_of) = join_close(tops, terrain.dimensions)
   (peaks, peak_of) = sort_out_level_ground(terrain, joined, max_steps)
   reached = rest_of.map(rest => peak_of[joined_of[try top_of[pools.pool_of[try rest]]]])
   Ascent { tops: peaks, reached }
@@ -34,23 +40,37 @@ fn sort_out_level_ground(
   peaks: [Top],
   max_steps: Int,
 ) -> (List<Top>, List<Size?>) {
+  proved require have_dimensions(peaks, terrain.dimensions)
+
+  claim have_dimensions(result.0, terrain.dimensions)
+  claim result.1.size == peaks.size and are_below(result.1, result.0.size)
+
   survey = shelves.survey(terrain, peaks, max_steps)
   (kept, kept_of) = compact(List<Top?>.filled_by(peaks.size, index => {
     if survey.is_shelf[index] { none } else { peaks[index] }
   }))
 
   if survey.plateaus.is_empty() { return (kept, kept_of) }
-  (joined, joined_of) = join_close(kept + survey.plateaus)
+  (joined, joined_of) = join_close(kept + survey.plateaus, terrain.dimensions)
   (joined, kept_of.map(index => joined_of[try index]))
 }
 
 fn rest_from(terrain: Terrain, start: Site, max_steps: Int) -> Site? {
+  require start.place.size == terrain.dimensions
+
+  claim if result is some(rest) { rest.place.size == terrain.dimensions }
+
   climb = terrain.climb(start.place, max_steps)
   if climb.is_settled { Site { place: climb.place, weight: start.weight } } else { none }
 }
 
 // Returns the items that are present, and the index among them that each one was given.
 fn compact<T: Owned>(take items: List<T?>) -> (List<T>, List<Size?>) {
+  claim result.1.size == old items.size and are_below(result.1, result.0.size)
+  claim every value in result.0 {
+    any item in old items { item is some(same) and identical(same, value) }
+  }
+
   var present = List<T>(), index_of = List<Size?>()
   for item in take items {
     index_of.push(if item is none { none } else { present.size })
@@ -62,9 +82,17 @@ fn compact<T: Owned>(take items: List<T?>) -> (List<T>, List<Size?>) {
 
 // Joins each chain of close tops into its densest one, so that a flat ridge is a single peak.
 // Returns the peaks, and the index of each top's peak.
-fn join_close(tops: [Top]) -> (List<Top>, List<Size>) {
-  first = tops.first() else return ([], [])
-  nearby = Grid.new(tops.map(top => Site { place: top.place, weight: 0 }), first.place.size)
+fn join_close(tops: [Top], dimensions: Size) -> (List<Top>, List<Size>) {
+  proved require have_dimensions(tops, dimensions)
+
+  claim have_dimensions(result.0, dimensions)
+  claim result.1.size == tops.size and every index in result.1 { index < result.0.size }
+
+  if tops.size > 1 << 32 {
+    panic("a UnionFind holds 2^32 tops, which would take hundreds of gigabytes")
+  }
+
+  nearby = Grid.new(tops.map(top => Site { place: top.place, weight: 0.0 }), dimensions)
   var chains = graph.UnionFind.new()
   for index, top in tops {
     for other in nearby.neighbors(top.place, join_distance) { _ = chains.union(index, other) }
@@ -72,6 +100,10 @@ fn join_close(tops: [Top]) -> (List<Top>, List<Size>) {
 
   var peaks = List<Top>(), peak_of = List<Size>(), peak_of_chain = Map<Size, Size>()
   for index, top in tops {
+    invariant peak_of.size == index and have_dimensions(peaks, dimensions)
+    invariant peak_of.all(peak => peak < peaks.size)
+      and every _, peak in peak_of_chain { peak < peaks.size }
+
     peak = peak_of_chain.get_or_insert(chains.find(index), peaks.size)
     if peak == peaks.size {
       peaks.push(top)

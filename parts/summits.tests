@@ -1,18 +1,18 @@
 fn top(x: F64, density: F64) -> Top { Top { place: [x], density } }
 
 test "a chain of close tops becomes its densest one" {
-  (peaks, peak_of) = join_close([top(0.0, 1.0), top(1.3, 9.0), top(0.8, 3.0), top(0.4, 2.0)])
+  (peaks, peak_of) = join_close([top(0.0, 1.0), top(1.3, 9.0), top(0.8, 3.0), top(0.4, 2.0)], 1)
   expect peaks == [top(0.8, 3.0), top(1.3, 9.0)]
   expect peak_of == [0, 1, 0, 0]
 }
 
 test "each start is told which peak it reached, if any" {
   sites = [
-    Site { place: [0.0], weight: 1 },
-    Site { place: [1.0], weight: 1 },
-    Site { place: [9.0], weight: 5 },
+    Site { place: [0.0], weight: 1.0 },
+    Site { place: [1.0], weight: 1.0 },
+    Site { place: [9.0], weight: 5.0 },
   ]
-  starts = [8.0, 50.0, -1.0, 2.0].map(x => Site { place: [x], weight: 1 })
+  starts = [8.0, 50.0, -1.0, 2.0].map(x => Site { place: [x], weight: 1.0 })
   ascent = ascend(Terrain.new(sites, 1), starts, 100)
   expect ascent.reached == [1, none, 0, 0]
   expect ascent.tops.map(found => found.place[0].round_to(3)) == [0.5, 9.0]

@@ -39,6 +39,8 @@ pub type Terrain {
   grid: Grid,
   circles: List<Circle>,
 }
+  claim @grid.columns.size == @dimensions and grid.have_dimensions(@sites, @dimensions)
+  claim every circle in @circles { circle.index + 1 < @dimensions }
 
 // Where a climb stopped. It isn't settled if it ran out of steps, or if nothing pulled on it.
 pub data Climb { place: List<F64>, is_settled: Bool }
@@ -47,11 +49,20 @@ pub data Climb { place: List<F64>, is_settled: Bool }
 pub data Top { place: List<F64>, density: F64, is_loose: Bool = false }
 
 pub fn Terrain.new(take sites: List<Site>, dimensions: Size, circles: [Circle] = []) -> Terrain {
+  proved require grid.have_dimensions(sites, dimensions)
+  proved require every circle in circles { circle.index + 1 < dimensions }
+
+  claim result.dimensions == dimensions
+
   Terrain { grid: Grid.new(sites, dimensions), sites, dimensions, circles }
 }
 
 // Moves to the weighted average of the surroundings, again and again, until that changes little.
 pub fn Terrain.climb(self, start: [F64], max_steps: Int) -> Climb {
+  require start.size == @dimensions
+
+  claim result.place.size == @dimensions
+
   var place = copy start, scratch = List.filled(batch_size, 0.0)
   for _ in 0..max_steps {
     next = @step(place, edit scratch) else break
@@ -65,6 +76,10 @@ pub fn Terrain.climb(self, start: [F64], max_steps: Int) -> Climb {
 
 // Returns none if no weight is in reach.
 fn Terrain.step(self, place: [F64], edit scratch: [F64]) -> List<F64>? {
+  require place.size == @dimensions, scratch.size == batch_size
+
+  claim if result is some(next) { next.size == @dimensions }
+
   var next = try @mean_around(place, edit scratch)
   for circle in @circles { circle.project(edit next) }
   next
@@ -72,6 +87,8 @@ fn Terrain.step(self, place: [F64], edit scratch: [F64]) -> List<F64>? {
 
 // An average of places on a circle lies inside it, so this moves one straight out to the rim.
 fn Circle.project(self, edit place: [F64]) {
+  require @index + 1 < place.size
+
   length = place[@index].hypot(place[@index + 1])
 
   // The center has no nearest place on the rim. The pulls cancel there, so any angle is as good.
@@ -89,6 +106,10 @@ fn Circle.project(self, edit place: [F64]) {
 // symmetric data such as whole numbers often puts a point. A nudge tells those from a top, since
 // from them it leads somewhere higher.
 pub fn Terrain.top_from(self, rest: [F64], max_steps: Int) -> Top? {
+  require rest.size == @dimensions
+
+  claim if result is some(top) { top.place.size == @dimensions }
+
   // A pool of rests lies just inside their circle, where it's denser than any nudge could reach.
   var place = copy rest
   for circle in @circles { circle.project(edit place) }
@@ -105,6 +126,11 @@ pub fn Terrain.top_from(self, rest: [F64], max_steps: Int) -> Top? {
 // Returns a climb that starts near the top and ends at another, higher place, if it finds one.
 // Along the way, it notes whether the top is loose.
 fn Terrain.escape(self, edit top: Top, max_steps: Int) -> Climb? {
+  require top.place.size == @dimensions
+
+  claim top.place.size == @dimensions
+  claim if result is some(climb) { climb.place.size == @dimensions }
+
   if @is_sharp(top.place) { return none }
   next = @climb(top.place, 1).place
   onward = List.filled_by(next.size, axis => next[axis] - top.place[axis])
@@ -123,6 +149,10 @@ fn Terrain.escape(self, edit top: Top, max_steps: Int) -> Climb? {
 
 // Climbs from `direction` times `factor` away from home. Returns none as soon as that comes back.
 fn Terrain.probe(self, home: [F64], direction: [F64], factor: F64, max_steps: Int) -> Climb? {
+  require home.size == @dimensions, direction.size == @dimensions
+
+  claim if result is some(climb) { climb.place.size == @dimensions }
+
   var climb = Climb {
     place: List.filled_by(home.size, axis => home[axis] + direction[axis] * factor),
     is_settled: false,
@@ -139,6 +169,8 @@ fn Terrain.probe(self, home: [F64], direction: [F64], factor: F64, max_steps: In
 
 // Whether nudges to both sides along some axis stay away from the top, and are no lower than it.
 pub fn Terrain.is_level(self, top: Top, max_steps: Int) -> Bool {
+  require top.place.size == @dimensions
+
   if not top.is_loose { return false }
   for axis in 0..@dimensions {
     is_level = [nudge_length, -nudge_length].all(length => {
@@ -154,6 +186,10 @@ pub fn Terrain.is_level(self, top: Top, max_steps: Int) -> Bool {
 
 // Returns where a climb stops, whether or not it has settled.
 pub fn Terrain.end_of_climb(self, start: [F64], max_steps: Int) -> Top {
+  require start.size == @dimensions
+
+  claim result.place.size == @dimensions
+
   place = @climb(start, max_steps).place
   Top { density: @density(place), place }
 }
@@ -169,6 +205,8 @@ fn along(axis: Size, dimensions: Size) -> List<F64> {
 // level ground needs a mean of about 1. On a small circle it needs less, since projecting stretches
 // a step.
 fn Terrain.is_sharp(self, place: [F64]) -> Bool {
+  require place.size == @dimensions
+
   var limit = 0.5
   for circle in @circles { limit = min(limit, 0.5 * circle.radius * circle.radius) }
   excess = @sum_around(place, squared_distance => {
@@ -181,11 +219,15 @@ fn Terrain.is_sharp(self, place: [F64]) -> Bool {
 }
 
 fn Terrain.density(self, place: [F64]) -> F64 {
+  require place.size == @dimensions
+
   @sum_around(place, squared_distance => falloff(squared_distance) * closeness(squared_distance))
 }
 
 // Adds up each site's weight times a function of its squared distance, which is 0 out of reach.
 inline fn Terrain.sum_around(self, place: [F64], share_at: fn(F64) -> F64) -> F64 {
+  require place.size == @dimensions
+
   var total = 0.0, scratch = List.filled(batch_size, 0.0)
   @each_batch_near(place, edit scratch, (start, edit squared_distances) => {
     weights = @grid.weights[start..start + squared_distances.size]
@@ -198,6 +240,10 @@ inline fn Terrain.sum_around(self, place: [F64], share_at: fn(F64) -> F64) -> F6
 }
 
 simd fn Terrain.mean_around(self, place: [F64], edit scratch: [F64]) -> List<F64>? {
+  require place.size == @dimensions, scratch.size == batch_size
+
+  claim if result is some(mean) { mean.size == @dimensions }
+
   // Summing offsets from the place keeps the precision of data that's far from the origin.
   var total_pull = 0.0, offsets = List.filled(place.size, 0.0)
   @each_batch_near(place, edit scratch, (start, edit pulls) => {
@@ -222,6 +268,8 @@ inline fn Terrain.each_batch_near(
   edit scratch: [F64],
   visit: fn(Size, edit [F64]),
 ) {
+  require place.size == @dimensions, scratch.size == batch_size
+
   for span in @grid.spans_near(place, reach) {
     for start in span.start..span.end by batch_size {
       end = min(start + batch_size, span.end)
@@ -247,5 +295,11 @@ fn falloff(squared_distance: F64) -> F64 {
 }
 
 fn distance(a: [F64], b: [F64]) -> F64 {
+  require a.size == b.size
+
   math.sum_of_pairs(a, b, (x, y) => (x - y) * (x - y)).sqrt()
+}
+
+pub spec fn have_dimensions(tops: [Top], dimensions: Int) -> Bool {
+  every top in tops { top.place.size == dimensions }
 }

@@ -1,7 +1,7 @@
 import random
 
 fn line_of(sites: [(F64, Int)]) -> Terrain {
-  Terrain.new(sites.map(((x, weight)) => Site { place: [x], weight }), 1)
+  Terrain.new(sites.map(((x, weight)) => Site { place: [x], weight: F64(weight) }), 1)
 }
 
 test "a step goes to the weighted average" {
@@ -28,7 +28,7 @@ test "the density counts every site in a span of several batches" {
 test "no step goes downhill" (seed: u32) {
   var rng = random.new(seed)
   sites = List.filled_by(60, _ => {
-    Site { place: [rng.float() * 12.0, rng.float() * 12.0], weight: 1 + rng.below(9) }
+    Site { place: [rng.float() * 12.0, rng.float() * 12.0], weight: F64(1 + rng.below(9)) }
   })
 
   terrain = Terrain.new(sites, 2)

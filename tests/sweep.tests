@@ -42,6 +42,13 @@ test "points that shared a peak stay together after they've been unsettled" {
   expect labels[2] == labels[3]
 }
 
+test "the largest total weight is kept exactly as peaks merge" {
+  points = weighted([(0.0, Int.max_value() - 3), (0.0, 1), (0.01, 1), (9.0, 1)])
+  swept = sweep(line, points, [1.0, 100.0], Options { detail: each(Detail.all) })
+  expect swept.levels.map(level => level.peaks.map(peak => peak.weight))
+    == [[Int.max_value() - 1, 1], [Int.max_value()]]
+}
+
 test "a sweep of no points has empty levels" {
   swept = sweep(plane, [], [1.0, 2.0])
   expect swept.levels.map(level => level.peaks.size) == [0, 0] and swept.lives.is_empty()
