@@ -156,6 +156,8 @@ pub fn sweep(axes: [Axis], points: [Point], widths: [F64], options: Options = Op
 // Returns `count` widths from `first` to `last`, each the same multiple of the one before. That
 // spacing gives small and large scales an equal say in a sweep.
 pub fn widths_between(first: F64, last: F64, count: Size) -> List<F64> fails Problem {
+  claim if succeeds { result.size == count and are_usable_and_rising(result) }
+
   check_width(first)
   check_width(last)
   widths = List.filled_by(count, index => {

@@ -60,13 +60,21 @@ fn Ground.leads_higher(self, peak: Top, earlier: [Bool], edit crossed_by: [Size?
     if walker is some(index) { index <= earlier.size }
   }
 
+  claim terminates
   claim every walker in crossed_by {
     if walker is some(index) { index <= earlier.size }
   }
 
   var frontier: List<List<F64>> = [peak.place]
   while frontier.pop() is some(place) {
+    invariant frontier.all(next => next.size == @stones.columns.size)
+    decreases frontier.size + crossed_by.count(walker => walker is none)
+
+    spec left = frontier.size + crossed_by.count(walker => walker is none)
     for stone in @stones.neighbors(place, stride) {
+      invariant frontier.all(next => next.size == @stones.columns.size)
+      invariant frontier.size + crossed_by.count(walker => walker is none) == left
+
       footing = @footings[stone]
       if footing.density > peak.density * (1.0 + level_share) { return true }
       if footing.density < peak.density * (1.0 - level_share) { continue }
