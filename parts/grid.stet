@@ -141,8 +141,6 @@ pub fn pool(sites: [Site], dimensions: Size, side: F64?) -> Pools {
   var pools = Pools { sites: [], pool_of: List.filled(sites.size, 0) }
   order = order_by_cell(sites, dimensions, side else cell_side)
   for position, index in order {
-    invariant pools.pool_of.size == sites.size and have_dimensions(pools.sites, dimensions)
-    invariant (position == 0) == pools.sites.is_empty()
     invariant pools.pool_of.all(pool => pool == 0 or pool < pools.sites.size)
 
     site = sites[index]

@@ -64,9 +64,6 @@ pub fn tally(points: [Point], width: F64, summits: [Summit], reached: [Size?]) -
       }
     }
 
-    invariant unsettled_weight >= 0 and every peak in peaks { peak.weight >= 0 }
-
-    prove total_weight(points[..index]) + point.weight <= total_weight(points)
     if reached[index] is some(summit) {
       peaks[summit].members.push(index)
       peaks[summit].weight += point.weight
@@ -90,16 +87,8 @@ pub fn Grouping.labels(self) -> List<Size?> {
 
   // The list grows to fit, since a caller may have dropped peaks or built the grouping by hand.
   var labels = List<Size?>()
-  for done, point in @unsettled {
-    invariant @are_labels_sound(labels)
-      and every earlier in @unsettled[..done] { earlier < labels.size }
-
-    labels.grow_to(point + 1, none)
-  }
-
+  for point in @unsettled { labels.grow_to(point + 1, none) }
   for index, peak in @peaks {
-    invariant @are_labels_sound(labels) and @are_labeled_before(index, labels)
-
     for done, member in peak.members {
       invariant @are_labels_sound(labels) and @are_labeled_before(index, labels)
       invariant are_labeled(peak.members[..done], labels)

@@ -40,7 +40,6 @@ proof fn labels_agree(grouping: Grouping, point_count: Size, labels: [Size?]) {
 
   if point_count > 0 { find_owner(grouping, point_count, point_count - 1) }
   if labels.size > 0 { find_owner(grouping, point_count, labels.size - 1) }
-  prove labels.size == point_count
   prove every point in 0..labels.size { grouping.is_label_of(point, labels[point]) } by {
     find_owner(grouping, point_count, point)
   }

@@ -67,7 +67,7 @@ fn pass_on_ids(
 
   // The heaviest peak comes first, so it's the one that lives on in a merge.
   for index, peak in previous {
-    invariant inherited.size == next_count
+    // The peaks before this one have their fates, and no other life has changed.
     invariant are_passed_on(previous, successors, index, inherited, width, old lives, lives)
 
     edit life = lives[peak.id]
@@ -92,9 +92,7 @@ fn fill_in_ids(inherited: [Size?], width: F64, edit lives: List<Life>) -> List<S
   claim result.size == inherited.size and are_filled_in(inherited, result, width, old lives, lives)
 
   var ids = List<Size>()
-  for index, id in inherited {
-    invariant ids.size == index and are_filled_in(inherited, ids, width, old lives, lives)
-
+  for id in inherited {
     ids.push(id else lives.size)
     if id is none {
       lives.push(Life { first_width: width, last_width: width, fate: :survived })

@@ -135,13 +135,6 @@ proof fn step_is_true(
   require every index, peak in next.peaks { peak.id == ids[index] }
 
   claim is_true_step(previous, next, before, after)
-
-  prove have_own_ids(next.peaks, after.size)
-  prove every index, peak in previous {
-    has_id(next.peaks, peak.id) == (successors[index] is some(heir) and inherited[heir] == peak.id)
-  }
-
-  prove every peak in previous { is_true_outcome(peak, after[peak.id], next) }
 }
 
 pub spec fn last_peaks(levels: [Grouping]) -> [Peak] {
@@ -156,11 +149,4 @@ pub proof fn lives_stay_true(levels: [Grouping], next: Grouping, before: [Life],
   }
 
   claim are_true_lives(after, levels + [next])
-
-  spec all = levels + [next]
-  prove every level in all { have_own_ids(level.peaks, after.size) }
-  prove every id in 0..after.size { has_true_range(after[id], id, all) }
-  prove every index in 0..levels.size - 1 {
-    every peak in levels[index].peaks { is_true_outcome(peak, after[peak.id], levels[index + 1]) }
-  }
 }

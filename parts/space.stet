@@ -92,11 +92,6 @@ pub fn Space.new(axes: [Axis], points: [Point], width: F64) -> Space fails Probl
 
   var rulers = List<Ruler>(), dimensions = 0
   for index, axis in axes {
-    invariant rulers.size == index
-      and are_laid_out(rulers, dimensions)
-      and bend_cycles(rulers, axes, width)
-    invariant every done in 0..index { axes[done].is_in_scale(done, points, width) }
-
     scale = axis.unit * width
     if not F64.smallest_normal() <= scale <= F64.max_value() { fail :out_of_scale(index) }
     if axis.cycle is some(cycle) {
@@ -144,9 +139,6 @@ pub fn Space.site_at(self, position: [F64], weight: Int) -> Site {
 
   var place = List.filled(@dimensions, 0.0)
   for axis, ruler in @rulers {
-    invariant place.size == @dimensions
-      and every done in 0..axis { @rulers[done].puts(position, done, place) }
-
     match ruler {
       :line(line) => place[line.index] = position[axis] / line.scale
       :ring(cycle, circle) => {

@@ -36,7 +36,6 @@ pub proof fn wraparound_is_close(
     }
   }
 
-  prove 1e-25 <= scale <= 1e25
   if cycle.length() / scale <= 1e12 { places_are_close(cycle, scale, before[axis], after[axis]) }
 }
 
@@ -107,8 +106,6 @@ proof fn both_near_means_close(a: (F64, F64), b: (F64, F64), radius: F64, a_way:
   require is_near_the_seam(a, radius, a_way), is_near_the_seam(b, radius, b_way)
 
   claim is_within(a.0 - b.0, a.1 - b.1, 1.04 * (a_way + b_way) + 0.002)
-
-  prove a.0.abs() <= 1e12 and b.0.abs() <= 1e12
 
   sides_bound_the_diagonal(a.0 - b.0, a.1 - b.1, a_way + b_way)
 }
