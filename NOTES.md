@@ -28,7 +28,8 @@
 - Tops that are less than half a width apart, directly or through a chain, are one peak, at the
   densest of them. So a flat ridge is one peak, even in a sweep, and where on it that's reported is
   arbitrary.
-  Equal points that are evenly spaced half a width or more apart each keep a peak of their own.
+  Equal points that are evenly spaced half a width or more apart each keep a peak of their
+  own, unless they form a level floor beside a hill.
 - Level ground is a peak only if it leads nowhere higher. Otherwise the points on it are unsettled.
   Ground is level while its density stays within 1 part in 100,000, and it leads higher if a climb
   from a point within a width of it ends above that.
@@ -38,8 +39,8 @@
 - A call fails with `out_of_scale` if a value is over 1e300 widths from 0, if a wrapping axis is over
   1e12 widths around or under 1e-300, or if a unit times the width overflows or underflows.
 - A point that comes to rest in a valley, on a saddle or on a level shoulder is nudged by 1/32 of a
-  width, and climbs on. A bump that's narrower than that may be passed over, and a very flat top
-  is only located that closely.
+  width, and climbs on if that leads higher. A bump that's narrower than that may be passed over,
+  and a very flat top is only located that closely.
 - Distance on a wrapping axis is the chord across its circle. That's within 3% of the way around for
   values up to an eighth of a turn apart, and 64% of it for opposite ones.
 - When peaks merge, the heaviest lives on, or the one that was listed first if they tie.
