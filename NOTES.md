@@ -27,8 +27,7 @@
 ## Other rules
 - Tops that are less than half a width apart, directly or through a chain, are one peak, at the
   densest of them. So a flat ridge is one peak, even in a sweep, and where on it that's reported is
-  arbitrary.
-  Equal points that are evenly spaced half a width or more apart each keep a peak of their
+  arbitrary. Equal points that are evenly spaced half a width or more apart each keep a peak of their
   own, unless they form a level floor beside a hill.
 - Level ground is a peak only if it leads nowhere higher. Otherwise the points on it are unsettled.
   Ground is level while its density stays within 1 part in 100,000, and it leads higher if a climb
