@@ -11,6 +11,37 @@ fn day(weight_at: fn(Int) -> Int) -> List<Point> {
 
 fn weights(found: Grouping) -> List<Int> { found.peaks.map(peak => peak.weight) }
 
+// Each of the rows repeats along the first axis for 20 widths, and is `rise` times as heavy at 7.
+fn floor_with_hill(rows: [List<F64>], spacing: F64, rise: Int) -> List<Point> {
+  var points = List<Point>(), x = 7.0 - (7.0 / spacing).floor() * spacing
+  while x < 20.0 {
+    weight = if x.is_near(7.0, 1e-6) { rise } else { 1 }
+    for row in rows { points.push(Point { position: [x] + row, weight }) }
+    x += spacing
+  }
+
+  points
+}
+
+fn band(row_count: Size, gap: F64) -> List<List<F64>> {
+  List.filled_by(row_count, row => [F64(row) * gap])
+}
+
+fn turned(points: [Point], angle: F64) -> List<Point> {
+  points.map(point => {
+    (x, y) = (point.position[0], point.position[1])
+    position: List<F64> = [x * angle.cos() - y * angle.sin(), x * angle.sin() + y * angle.cos()]
+    Point { ..point, position }
+  })
+}
+
+fn expect_only_the_hill(points: [Point]) {
+  found = find_peaks(List.filled(points[0].position.size, Axis.straight()), points, 1.0)
+  expect found.peaks.size == 1
+  expect found.peaks[0].members.count(member => points[member].weight > 1)
+    == points.count(point => point.weight > 1)
+}
+
 test "the level floor beside a hill isn't a peak, and its points are unsettled" {
   found = find_peaks(minutes, day(minute => if 480 <= minute <= 509 { 55 } else { 5 }), 10.0)
   expect spots(found) == [494.5] and weights(found) == [2010] and found.unsettled_weight == 6690
@@ -111,4 +142,13 @@ test "equal points that are half a width or more apart each keep a peak" {
   found =
     find_peaks([Axis.wrapping(0.0, 60.0)], at(List.filled_by(60, x => F64(x))), each(1.0, 1.9))
   expect found.peaks.size == 60
+}
+
+test "a broad floor that lies at a slant isn't a peak" {
+  expect_only_the_hill(turned(floor_with_hill(band(8, 0.7), 0.7, 9), 0.6))
+}
+
+// Between the floor's end and the hill, the ground rises all the way, but in one place very gently.
+test "a shoulder that lies at a slant isn't a peak" {
+  expect_only_the_hill(turned(floor_with_hill(band(4, 0.6), 0.6, 20), 4.0))
 }
