@@ -152,3 +152,19 @@ test "a broad floor that lies at a slant isn't a peak" {
 test "a shoulder that lies at a slant isn't a peak" {
   expect_only_the_hill(turned(floor_with_hill(band(4, 0.6), 0.6, 20), 4.0))
 }
+
+// A number from `low` to `high`.
+fn between(low: F64, high: F64, drawn: u8) -> F64 { low + (high - low) * F64(drawn) / 255.0 }
+
+test "a floor of any breadth, at any angle, has no peak but its hill" (
+  rows: u8,
+  gap: u8,
+  spacing: u8,
+  rise: u8,
+  angle: u8,
+) {
+  set_time_limit(120s)
+  section = band(1 + rows % 8, between(0.3, 0.75, gap))
+  points = floor_with_hill(section, between(0.5, 0.8, spacing), 2 + Int(rise))
+  expect_only_the_hill(turned(points, between(0.0, 6.3, angle)))
+}
