@@ -58,7 +58,7 @@ pub fn Terrain.new(take sites: List<Site>, dimensions: Size, circles: [Circle] =
 }
 
 // Moves to the weighted average of the surroundings, again and again, until that changes little.
-pub fn Terrain.climb(self, start: [F64], max_steps: Int) -> Climb {
+pub fn Terrain.climb(self, start: [F64], max_steps: Int, least_step: F64 = settled_step) -> Climb {
   require start.size == @dimensions
 
   claim result.place.size == @dimensions
@@ -66,7 +66,7 @@ pub fn Terrain.climb(self, start: [F64], max_steps: Int) -> Climb {
   var place = copy start, scratch = List.filled(batch_size, 0.0)
   for _ in 0..max_steps {
     next = @step(place, edit scratch) else break
-    is_settled = distance(place, next) < settled_step
+    is_settled = distance(place, next) < least_step
     place = next
     if is_settled { return Climb { place, is_settled } }
   }
@@ -144,7 +144,11 @@ fn Terrain.escape(self, edit top: Top, max_steps: Int) -> Climb? {
     top.is_loose = true
   }
 
-  none
+  // Every nudge can miss a slope that's too gentle to keep a climb going. A step is about as long
+  // as the slope, so this goes on for as long as a nudge straight uphill would be a gain.
+  if not top.is_loose { return none }
+  creep = @climb(top.place, max_steps, least_gain / nudge_length)
+  if distance(creep.place, top.place) >= nudge_length { creep } else { none }
 }
 
 // Climbs from `direction` times `factor` away from home. Returns none as soon as that comes back.
