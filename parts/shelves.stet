@@ -4,8 +4,8 @@
 // hill looks just like a plateau until it's walked from end to end.
 
 import parallel
-import ./grid { Grid }
-import ./terrain { Terrain, Top, have_dimensions }
+import ./grid { Grid, Site }
+import ./terrain { Terrain, Top, distance, have_dimensions }
 
 // A walk's stepping stones are the sites, pooled in cells of this side. They don't depend on where
 // the climbs began, which matters in a sweep, where a whole floor may have just one start.
@@ -15,8 +15,15 @@ const stone_side = 0.25
 // level.
 const stride = 1.0
 
-// Ground is level with a peak if their densities differ by no more than this share.
-const level_share = 1e-5
+// Ground is level with a peak if their densities differ by no more than this share. That allows for
+// the ripple of equal sites that are up to a width apart.
+const level_share = 2e-5
+
+// Any top is level with what's right beside it, so level ground has to go on for this far.
+const least_extent = 0.25
+
+type Stones { sites: List<Site>, nearby: Grid }
+  claim @sites.size == @nearby.weights.size and grid.have_dimensions(@sites, @nearby.columns.size)
 
 // A stone's footing is where a climb from it ends.
 data Ground { stones: Grid, footings: List<Top> }
@@ -29,15 +36,17 @@ pub fn survey(terrain: Terrain, peaks: [Top], max_steps: Int) -> Survey {
 
   claim result.is_shelf.size == peaks.size and have_dimensions(result.plateaus, terrain.dimensions)
 
-  is_level = parallel.map(peaks, peak => terrain.is_level(peak, max_steps))
-  if not is_level.has(true) { return Survey { is_shelf: is_level, plateaus: [] } }
-  stones = grid.pool(terrain.sites, terrain.dimensions, stone_side).sites
+  nothing_level = Survey { is_shelf: List.filled(peaks.size, false), plateaus: [] }
+  if not peaks.any(peak => peak.is_loose) { return nothing_level }
+  stones = Stones.new(terrain)
+  is_level = parallel.map(peaks, peak => stones.show_level_ground(terrain, peak, max_steps))
+  if not is_level.has(true) { return nothing_level }
   ground = Ground {
-    stones: Grid.new(stones, terrain.dimensions),
-    footings: parallel.map(stones, stone => terrain.end_of_climb(stone.place, max_steps)),
+    stones: stones.nearby,
+    footings: parallel.map(stones.sites, stone => terrain.end_of_climb(stone.place, max_steps)),
   }
 
-  var is_shelf = List<Bool>(), crossed_by = List<Size?>.filled(stones.size, none)
+  var is_shelf = List<Bool>(), crossed_by = List<Size?>.filled(stones.sites.size, none)
   for index, peak in peaks {
     is_shelf.push(is_level[index] and ground.leads_higher(peak, is_shelf, edit crossed_by))
   }
@@ -48,6 +57,38 @@ pub fn survey(terrain: Terrain, peaks: [Top], max_steps: Int) -> Survey {
   }
 
   Survey { is_shelf, plateaus }
+}
+
+fn Stones.new(terrain: Terrain) -> Stones {
+  claim result.nearby.columns.size == terrain.dimensions
+
+  sites = grid.pool(terrain.sites, terrain.dimensions, stone_side).sites
+  Stones { nearby: Grid.new(sites, terrain.dimensions), sites }
+}
+
+// Whether a climb from some stone near the peak ends a little way off, and level with it. Unlike a
+// nudge along an axis, that finds level ground whichever way it runs.
+fn Stones.show_level_ground(self, terrain: Terrain, peak: Top, max_steps: Int) -> Bool {
+  require peak.place.size == terrain.dimensions, @nearby.columns.size == terrain.dimensions
+
+  if not peak.is_loose { return false }
+  @nearby.neighbors(peak.place, stride).any(stone => {
+    footing = terrain.end_of_climb(@sites[stone].place, max_steps)
+    least_extent <= distance(footing.place, peak.place) < stride
+      and are_on_one_level(terrain, peak, footing)
+  })
+}
+
+// Whether two tops that are within a stride of each other are level, with no dip between them.
+fn are_on_one_level(terrain: Terrain, a: Top, b: Top) -> Bool {
+  require a.place.size == terrain.dimensions, b.place.size == terrain.dimensions
+
+  tolerance = a.density * level_share
+  if (b.density - a.density).abs() > tolerance { return false }
+
+  // One step puts the middle back on a ridge that curves, as any along a wrapping axis does.
+  middle = List.filled_by(a.place.size, axis => (a.place[axis] + b.place[axis]) / 2.0)
+  (terrain.end_of_climb(middle, 1).density - a.density).abs() <= tolerance
 }
 
 // Walks the ground that's level with a peak, given the answers for the peaks before it. Each stone

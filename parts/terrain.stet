@@ -23,9 +23,6 @@ const return_distance = nudge_length / 4.0
 // climbs astray on level ground, and break a ridge into pieces.
 const least_gain = 1e-7
 
-// Ground is level if it falls by less than this share of its density in a width.
-const level_slope = 1e-5
-
 // A span is read this many sites at a time, so that the scratch space stays in the cache.
 const batch_size = 256
 
@@ -171,23 +168,6 @@ fn Terrain.probe(self, home: [F64], direction: [F64], factor: F64, max_steps: In
   climb
 }
 
-// Whether nudges to both sides along some axis stay away from the top, and are no lower than it.
-pub fn Terrain.is_level(self, top: Top, max_steps: Int) -> Bool {
-  require top.place.size == @dimensions
-
-  if not top.is_loose { return false }
-  for axis in 0..@dimensions {
-    is_level = [nudge_length, -nudge_length].all(length => {
-      probe = @probe(top.place, along(axis, @dimensions), length, max_steps) else return false
-      @density(probe.place) >= top.density * (1.0 - level_slope * distance(probe.place, top.place))
-    })
-
-    if is_level { return true }
-  }
-
-  false
-}
-
 // Returns where a climb stops, whether or not it has settled.
 pub fn Terrain.end_of_climb(self, start: [F64], max_steps: Int) -> Top {
   require start.size == @dimensions
@@ -298,7 +278,7 @@ fn falloff(squared_distance: F64) -> F64 {
   fourth * fourth
 }
 
-fn distance(a: [F64], b: [F64]) -> F64 {
+pub fn distance(a: [F64], b: [F64]) -> F64 {
   require a.size == b.size
 
   math.sum_of_pairs(a, b, (x, y) => (x - y) * (x - y)).sqrt()
