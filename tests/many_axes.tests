@@ -1,7 +1,8 @@
 // Points on a line have the same peaks, however many axes the line runs through.
 
 import meanshift { Axis, Grouping, Point, find_peaks }
-import ./samples { weighted }
+import random
+import ./samples { line, weighted }
 
 // Lays points that have one number along a direction, and groups them at a width of 1.
 fn find_along(direction: [F64], points: [Point]) -> Grouping {
@@ -27,4 +28,20 @@ test "a saddle along the diagonal of many axes isn't a peak" {
 test "a floor along the diagonal of many axes isn't a peak" {
   found = find_along(List.filled(each(16, 64), 1.0), floor_with_hill(9))
   expect found.peaks.size == 1 and found.peaks[0].members.has(30)
+}
+
+test "a line has the same peaks in any number of axes" (seed: u32, extra_axes: u8, shape: u8) {
+  set_time_limit(120s)
+  var rng = random.new(seed)
+
+  // No axis is close to the line, which is the hard case.
+  direction = List.filled_by(1 + extra_axes % 40, _ => {
+    (1.0 + rng.float() / 4.0) * if rng.below(2) == 0 { 1.0 } else { -1.0 }
+  })
+
+  points = each(valley(1.05 + F64(shape) / 256.0), floor_with_hill(2 + Int(shape)))
+  expected = find_peaks(line, points, 1.0).peaks
+  found = find_along(direction, points).peaks
+  expect found.size == expected.size
+  for index, peak in found { expect peak.density.is_near(expected[index].density, 0.05) }
 }
