@@ -7,10 +7,6 @@ import parallel
 import ./grid { Grid, Site }
 import ./terrain { Terrain, Top, distance, have_dimensions }
 
-// A walk's stepping stones are the sites, pooled in cells of this side. They don't depend on where
-// the climbs began, which matters in a sweep, where a whole floor may have just one start.
-const stone_side = 0.25
-
 // A walk goes on to the stones that are closer than this. Sites that are further apart aren't
 // level.
 const stride = 1.0
@@ -22,6 +18,8 @@ const level_share = 2e-5
 // Any top is level with what's right beside it, so level ground has to go on for this far.
 const least_extent = 0.25
 
+// A walk's stepping stones are the sites, pooled in small cells. They don't depend on where the
+// climbs began, which matters in a sweep, where a whole floor may have just one start.
 type Stones { sites: List<Site>, nearby: Grid }
   claim @sites.size == @nearby.weights.size and grid.have_dimensions(@sites, @nearby.columns.size)
 
@@ -62,7 +60,9 @@ pub fn survey(terrain: Terrain, peaks: [Top], max_steps: Int) -> Survey {
 fn Stones.new(terrain: Terrain) -> Stones {
   claim result.nearby.columns.size == terrain.dimensions
 
-  sites = grid.pool(terrain.sites, terrain.dimensions, stone_side).sites
+  // However many axes there are, a cell is at most half a stride from corner to corner.
+  side = min(0.25, 0.5 / F64(terrain.dimensions).sqrt())
+  sites = grid.pool(terrain.sites, terrain.dimensions, side).sites
   Stones { nearby: Grid.new(sites, terrain.dimensions), sites }
 }
 

@@ -16,9 +16,6 @@ const settled_step = 1e-4
 // A resting place is tested by climbing again from this far away.
 const nudge_length = 1.0 / 32.0
 
-// A climb that gets within this distance of the resting place has come back to it.
-const return_distance = nudge_length / 4.0
-
 // A place is only higher if its density is greater by this share. Otherwise rounding would lead
 // climbs astray on level ground, and break a ridge into pieces.
 const least_gain = 1e-7
@@ -161,7 +158,7 @@ fn Terrain.probe(self, home: [F64], direction: [F64], factor: F64, max_steps: In
 
   for _ in 0..max_steps {
     climb = @climb(climb.place, 1)
-    if distance(climb.place, home) < return_distance { return none }
+    if distance(climb.place, home) < return_distance(@dimensions) { return none }
     if climb.is_settled { break }
   }
 
@@ -176,6 +173,14 @@ pub fn Terrain.end_of_climb(self, start: [F64], max_steps: Int) -> Top {
 
   place = @climb(start, max_steps).place
   Top { density: @density(place), place }
+}
+
+// A nudge that gets within this distance of the resting place has come back to it.
+//
+// A ridge or a way out of a saddle may run diagonally to every axis. Then only 1/√dimensions of a
+// nudge is left once the rest has come back, so this has to be well under that.
+fn return_distance(dimensions: Size) -> F64 {
+  nudge_length / max(4.0, 2.0 * F64(dimensions).sqrt())
 }
 
 fn along(axis: Size, dimensions: Size) -> List<F64> {
