@@ -168,3 +168,8 @@ test "a floor of any breadth, at any angle, has no peak but its hill" (
   points = floor_with_hill(section, between(0.5, 0.8, spacing), 2 + Int(rise))
   expect_only_the_hill(turned(points, between(0.0, 6.3, angle)))
 }
+
+test "a floor that runs between its rows of points isn't a peak" {
+  rows: List<List<F64>> = [[0.0, 0.0], [0.0, 1.5], [1.5, 0.0], [1.5, 1.5]]
+  expect_only_the_hill(floor_with_hill(rows, 0.5, 9))
+}
