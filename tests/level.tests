@@ -1,6 +1,7 @@
 // Level ground is a peak only if it leads nowhere higher.
 
 import meanshift { Axis, Grouping, Point, find_peaks, sweep }
+import random
 import ./samples { at, line, plane, spots, weighted }
 
 const minutes: List<Axis> = [Axis.wrapping(0.0, 1440.0)]
@@ -172,4 +173,24 @@ test "a floor of any breadth, at any angle, has no peak but its hill" (
 test "a floor that runs between its rows of points isn't a peak" {
   rows: List<List<F64>> = [[0.0, 0.0], [0.0, 1.5], [1.5, 0.0], [1.5, 1.5]]
   expect_only_the_hill(floor_with_hill(rows, 0.5, 9))
+}
+
+test "a floor with any cross-section has peaks only at its hill" (
+  seed: u32,
+  spacing: u8,
+  rise: u8,
+) {
+  set_time_limit(120s)
+  var rng = random.new(seed)
+
+  // The rows are around a ring, which is the hard case, in any number of axes from 1 to 3.
+  (axis_count, radius) = (1 + rng.below(3), 0.3 + rng.float())
+  rows = List.filled_by(2, _ => List.filled_by(axis_count, _ => rng.normal())).flat_map(row => {
+    length = row.map(x => x * x).sum().sqrt()
+    [row.map(x => x * radius / length), row.map(x => -x * radius / length)]
+  })
+
+  points = floor_with_hill(rows, between(0.5, 0.75, spacing), 2 + Int(rise))
+  found = find_peaks(List.filled(1 + axis_count, Axis.straight()), points, 1.0)
+  expect not found.peaks.is_empty() and spots(found).all(x => x == 7.0)
 }
