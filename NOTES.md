@@ -31,7 +31,8 @@
   own, unless they form a level floor beside a hill.
 - Level ground is a peak only if it leads nowhere higher. Otherwise the points on it are unsettled.
   Ground is level while its density stays within 1 part in 50,000, and it leads higher if a climb
-  from a point within a width of it ends above that.
+  from a point within a width of it ends above that. For a ridge that runs between rows of points,
+  that width is measured along the ridge.
 - Equally heavy peaks come in an order that depends on their positions, and not on the input's order.
 - On a straight axis, a peak is never outside the range of the points.
 - A point of weight 0 with no weight in reach is unsettled.

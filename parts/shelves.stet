@@ -5,10 +5,10 @@
 
 import parallel
 import ./grid { Grid, Site }
-import ./terrain { Terrain, Top, distance, have_dimensions }
+import ./terrain { Terrain, Top, distance, have_dimensions, reach }
 
-// A walk goes on to the stones that are closer than this. Sites that are further apart aren't
-// level.
+// A walk goes on to the stones that are less than this much further along. Sites that are further
+// apart aren't level.
 const stride = 1.0
 
 // Ground is level with a peak if their densities differ by no more than this share. That allows for
@@ -46,7 +46,9 @@ pub fn survey(terrain: Terrain, peaks: [Top], max_steps: Int) -> Survey {
 
   var is_shelf = List<Bool>(), crossed_by = List<Size?>.filled(stones.sites.size, none)
   for index, peak in peaks {
-    is_shelf.push(is_level[index] and ground.leads_higher(peak, is_shelf, edit crossed_by))
+    leads_higher = is_level[index]
+      and ground.leads_higher(peak, stones.search_radius(peak), is_shelf, edit crossed_by)
+    is_shelf.push(leads_higher)
   }
 
   var plateaus = List<Top>()
@@ -66,13 +68,22 @@ fn Stones.new(terrain: Terrain) -> Stones {
   Stones { nearby: Grid.new(sites, terrain.dimensions), sites }
 }
 
+// How far a walk from this peak has to look for its next stones. A ridge can run between rows of
+// sites, and then they're some way to the side as well as further along.
+fn Stones.search_radius(self, peak: Top) -> F64 {
+  require peak.place.size == @nearby.columns.size
+
+  near = @nearby.neighbors(peak.place, reach)
+  stride.hypot(near.map(stone => distance(@sites[stone].place, peak.place)).min() else 0.0)
+}
+
 // Whether a climb from some stone near the peak ends a little way off, and level with it. Unlike a
 // nudge along an axis, that finds level ground whichever way it runs.
 fn Stones.show_level_ground(self, terrain: Terrain, peak: Top, max_steps: Int) -> Bool {
   require peak.place.size == terrain.dimensions, @nearby.columns.size == terrain.dimensions
 
   if not peak.is_loose { return false }
-  @nearby.neighbors(peak.place, stride).any(stone => {
+  @nearby.neighbors(peak.place, @search_radius(peak)).any(stone => {
     footing = terrain.end_of_climb(@sites[stone].place, max_steps)
     least_extent <= distance(footing.place, peak.place) < stride
       and are_on_one_level(terrain, peak, footing)
@@ -93,7 +104,13 @@ fn are_on_one_level(terrain: Terrain, a: Top, b: Top) -> Bool {
 
 // Walks the ground that's level with a peak, given the answers for the peaks before it. Each stone
 // notes the peak whose walk crossed it, so that many peaks on one floor cost no more than one.
-fn Ground.leads_higher(self, peak: Top, earlier: [Bool], edit crossed_by: [Size?]) -> Bool {
+fn Ground.leads_higher(
+  self,
+  peak: Top,
+  radius: F64,
+  earlier: [Bool],
+  edit crossed_by: [Size?],
+) -> Bool {
   proved require @footings.size == crossed_by.size == @stones.weights.size
   proved require peak.place.size == @stones.columns.size,
     have_dimensions(@footings, @stones.columns.size)
@@ -112,7 +129,7 @@ fn Ground.leads_higher(self, peak: Top, earlier: [Bool], edit crossed_by: [Size?
     decreases frontier.size + crossed_by.count(walker => walker is none)
 
     spec left = frontier.size + crossed_by.count(walker => walker is none)
-    for stone in @stones.neighbors(place, stride) {
+    for stone in @stones.neighbors(place, radius) {
       invariant frontier.all(next => next.size == @stones.columns.size)
       invariant frontier.size + crossed_by.count(walker => walker is none) == left
 

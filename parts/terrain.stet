@@ -8,7 +8,7 @@
 import math
 import ./grid { Grid, Site }
 
-const reach = 4.0
+pub const reach = 4.0
 
 // A climb has settled when a step moves it less than this.
 const settled_step = 1e-4
