@@ -194,3 +194,13 @@ test "a floor with any cross-section has peaks only at its hill" (
   found = find_peaks(List.filled(1 + axis_count, Axis.straight()), points, 1.0)
   expect not found.peaks.is_empty() and spots(found).all(x => x == 7.0)
 }
+
+test "a steady busy spell is one peak when the width is close to the spacing" {
+  points = day(minute => if 480 <= minute <= 509 { 55 } else { 5 })
+  expect find_peaks(minutes, points, each(1.0, 1.5, 1.9)).peaks.size == 1
+}
+
+test "hourly counts at a width of one hour have no peaks on their floor" {
+  points = weighted(List.filled_by(24, hour => (F64(hour), if hour == 8 { 50 } else { 5 })))
+  expect spots(find_peaks(line, points, 1.0)) == [8.0]
+}
