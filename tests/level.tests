@@ -204,3 +204,19 @@ test "hourly counts at a width of one hour have no peaks on their floor" {
   points = weighted(List.filled_by(24, hour => (F64(hour), if hour == 8 { 50 } else { 5 })))
   expect spots(find_peaks(line, points, 1.0)) == [8.0]
 }
+
+test "a plateau of points up to a width apart is one peak, and its floor is none" (
+  spacing: u8,
+  length: u8,
+) {
+  (gap, floor) = (between(0.3, 1.0, spacing), each(0, 1))
+  axes = each([Axis.straight()], [Axis.wrapping(0.0, 90.0 * gap)])
+  points = weighted(List.filled_by(90, step => {
+    (F64(step) * gap, if 30 <= step <= 30 + length % 40 { 3 } else { floor })
+  }))
+
+  for level in sweep(axes, points, [1.0, 1.2]).levels {
+    expect level.peaks.size == 1
+    expect level.peaks[0].members.count(member => points[member].weight == 3) == 1 + length % 40
+  }
+}
