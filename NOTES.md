@@ -25,10 +25,11 @@
 6. The suggested width comes from the longest tested run with an unchanged peak count.
 
 ## Other rules
-- Tops that are less than half a width apart, directly or through a chain, are one peak, at the
-  densest of them. So a flat ridge is one peak, even in a sweep, and where on it that's reported is
-  arbitrary. Equal points that are evenly spaced half a width or more apart each keep a peak of their
-  own, unless they form a level floor beside a hill.
+- Tops are one peak, at the densest of them, if they're less than half a width apart, or up to a
+  width apart with level ground between, directly or through a chain. So a flat ridge is one peak,
+  even in a sweep, and where on it that's reported is arbitrary.
+- Equal, evenly spaced points are level if they're up to a width apart. Any further, and their
+  density ripples, which gives up to a peak for each, on them or between them.
 - Level ground is a peak only if it leads nowhere higher. Otherwise the points on it are unsettled.
   Ground is level while its density stays within 1 part in 50,000, and it leads higher if a climb
   from a point within a width of it ends above that. For a ridge that runs between rows of points,

@@ -7,9 +7,9 @@ import parallel
 import ./grid { Grid, Site }
 import ./terrain { Terrain, Top, distance, have_dimensions, reach }
 
-// A walk goes on to the stones that are less than this much further along. Sites that are further
-// apart aren't level.
-const stride = 1.0
+// A walk goes on to the stones that are less than this much further along. It's just over a width,
+// since sites that are a width apart are level, and those that are further apart aren't.
+pub const stride = 1.0 + 1.0 / 32.0
 
 // Ground is level with a peak if their densities differ by no more than this share. That allows for
 // the ripple of equal sites that are up to a width apart.
@@ -91,7 +91,7 @@ fn Stones.show_level_ground(self, terrain: Terrain, peak: Top, max_steps: Int) -
 }
 
 // Whether two tops that are within a stride of each other are level, with no dip between them.
-fn are_on_one_level(terrain: Terrain, a: Top, b: Top) -> Bool {
+pub fn are_on_one_level(terrain: Terrain, a: Top, b: Top) -> Bool {
   require a.place.size == terrain.dimensions, b.place.size == terrain.dimensions
 
   tolerance = a.density * level_share

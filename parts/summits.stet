@@ -5,7 +5,7 @@ import parallel
 import ./grid { Grid, Site }
 import ./grouping { are_below }
 import ./shelves
-import ./terrain { Terrain, Top, have_dimensions }
+import ./terrain { Terrain, Top, distance, have_dimensions }
 
 // Climbs that end in one cell of this side are treated as one from then on. Without that, joining
 // the thousands that end at a large peak would take quadratic time.
@@ -27,7 +27,7 @@ pub fn ascend(terrain: Terrain, starts: [Site], max_steps: Int) -> Ascent {
   pools = grid.pool(rests, terrain.dimensions, resting_cell)
   (tops, top_of) =
     compact(parallel.map(pools.sites, rest => terrain.top_from(rest.place, max_steps)))
-  (joined, joined_of) = join_close(tops, terrain.dimensions)
+  (joined, joined_of) = join_close(terrain, tops)
   (peaks, peak_of) = sort_out_level_ground(terrain, joined, max_steps)
   reached = rest_of.map(rest => peak_of[joined_of[try top_of[pools.pool_of[try rest]]]])
   Ascent { tops: peaks, reached }
@@ -51,7 +51,7 @@ fn sort_out_level_ground(
   }))
 
   if survey.plateaus.is_empty() { return (kept, kept_of) }
-  (joined, joined_of) = join_close(kept + survey.plateaus, terrain.dimensions)
+  (joined, joined_of) = join_close(terrain, kept + survey.plateaus)
   (joined, kept_of.map(index => joined_of[try index]))
 }
 
@@ -80,27 +80,33 @@ fn compact<T: Owned>(take items: List<T?>) -> (List<T>, List<Size?>) {
   (present, index_of)
 }
 
-// Joins each chain of close tops into its densest one, so that a flat ridge is a single peak.
-// Returns the peaks, and the index of each top's peak.
-fn join_close(tops: [Top], dimensions: Size) -> (List<Top>, List<Size>) {
-  proved require have_dimensions(tops, dimensions)
+// Joins each chain of tops into its densest one, so that a flat ridge is a single peak. Two tops
+// are linked if they're close, or if they're neighbors on level ground. Returns the peaks, and the
+// index of each top's peak.
+fn join_close(terrain: Terrain, tops: [Top]) -> (List<Top>, List<Size>) {
+  proved require have_dimensions(tops, terrain.dimensions)
 
-  claim have_dimensions(result.0, dimensions)
+  claim have_dimensions(result.0, terrain.dimensions)
   claim result.1.size == tops.size and every index in result.1 { index < result.0.size }
 
   if tops.size > 1 << 32 {
     panic("a UnionFind holds 2^32 tops, which would take hundreds of gigabytes")
   }
 
-  nearby = Grid.new(tops.map(top => Site { place: top.place, weight: 0.0 }), dimensions)
+  nearby = Grid.new(tops.map(top => Site { place: top.place, weight: 0.0 }), terrain.dimensions)
   var chains = graph.UnionFind.new()
   for index, top in tops {
-    for other in nearby.neighbors(top.place, join_distance) { _ = chains.union(index, other) }
+    for other in nearby.neighbors(top.place, shelves.stride) {
+      if other <= index or chains.find(index) == chains.find(other) { continue }
+      is_linked = distance(top.place, tops[other].place) < join_distance
+        or shelves.are_on_one_level(terrain, top, tops[other])
+      if is_linked { _ = chains.union(index, other) }
+    }
   }
 
   var peaks = List<Top>(), peak_of = List<Size>(), peak_of_chain = Map<Size, Size>()
   for index, top in tops {
-    invariant peak_of.size == index and have_dimensions(peaks, dimensions)
+    invariant peak_of.size == index and have_dimensions(peaks, terrain.dimensions)
     invariant peak_of.all(peak => peak < peaks.size)
       and every _, peak in peak_of_chain { peak < peaks.size }
 

@@ -139,10 +139,10 @@ test "points that reach a plateau at a later width join its one peak" {
   expect swept.levels.map(level => level.peaks.size) == [1, 1, 1, 1] and swept.lives.size == 1
 }
 
-test "equal points that are half a width or more apart each keep a peak" {
-  found =
-    find_peaks([Axis.wrapping(0.0, 60.0)], at(List.filled_by(60, x => F64(x))), each(1.0, 1.9))
-  expect found.peaks.size == 60
+test "equal points share a peak up to a width apart, and keep their own well beyond that" {
+  (width, peak_count) = each((0.4, 60), (0.8, 60), (1.0, 1), (1.9, 1))
+  found = find_peaks([Axis.wrapping(0.0, 60.0)], at(List.filled_by(60, x => F64(x))), width)
+  expect found.peaks.size == peak_count
 }
 
 test "a broad floor that lies at a slant isn't a peak" {
