@@ -16,7 +16,7 @@ pub const stride = 1.0 + 1.0 / 32.0
 const level_share = 2e-5
 
 // Any top is level with what's right beside it, so level ground has to go on for this far.
-const least_extent = 0.25
+const least_extent = 3.0 / 16.0
 
 // A walk's stepping stones are the sites, pooled in small cells. They don't depend on where the
 // climbs began, which matters in a sweep, where a whole floor may have just one start.
@@ -34,7 +34,7 @@ pub fn survey(terrain: Terrain, peaks: [Top], max_steps: Int) -> Survey {
 
   claim result.is_shelf.size == peaks.size and have_dimensions(result.plateaus, terrain.dimensions)
 
-  nothing_level = Survey { is_shelf: List.filled(peaks.size, false), plateaus: [] }
+  nothing_level = Survey { is_shelf: peaks.map(peak => peak.is_rising), plateaus: [] }
   if not peaks.any(peak => peak.is_loose) { return nothing_level }
   stones = Stones.new(terrain)
   is_level = parallel.map(peaks, peak => stones.show_level_ground(terrain, peak, max_steps))
@@ -46,8 +46,12 @@ pub fn survey(terrain: Terrain, peaks: [Top], max_steps: Int) -> Survey {
 
   var is_shelf = List<Bool>(), crossed_by = List<Size?>.filled(stones.sites.size, none)
   for index, peak in peaks {
-    leads_higher = is_level[index]
-      and ground.leads_higher(peak, stones.search_radius(peak), is_shelf, edit crossed_by)
+    leads_higher = if is_level[index] {
+      ground.leads_higher(peak, stones.search_radius(peak), is_shelf, edit crossed_by)
+    } else {
+      peak.is_rising
+    }
+
     is_shelf.push(leads_higher)
   }
 

@@ -145,6 +145,11 @@ test "equal points share a peak up to a width apart, and keep their own well bey
   expect found.peaks.size == peak_count
 }
 
+test "equally high ridges stay apart if there's a dip between them" {
+  points = floor_with_hill([[0.0], [1.95]], 0.5, 1)
+  expect weights(find_peaks(plane, points, 1.0)) == [40, 40]
+}
+
 test "a broad floor that lies at a slant isn't a peak" {
   expect_only_the_hill(turned(floor_with_hill(band(8, 0.7), 0.7, 9), 0.6))
 }
@@ -219,4 +224,9 @@ test "a plateau of points up to a width apart is one peak, and its floor is none
     expect level.peaks.size == 1
     expect level.peaks[0].members.count(member => points[member].weight == 3) == 1 + length % 40
   }
+}
+
+test "the points at the rim of a slanted plateau belong to it" {
+  points = turned(floor_with_hill(band(each(4, 8), 0.7), 0.6, 1), 3.8)
+  expect weights(find_peaks(plane, points, 1.0)) == [points.size]
 }
