@@ -230,3 +230,12 @@ test "the points at the rim of a slanted plateau belong to it" {
   points = turned(floor_with_hill(band(each(4, 8), 0.7), 0.6, 1), 3.8)
   expect weights(find_peaks(plane, points, 1.0)) == [points.size]
 }
+
+// These are microseconds since 1970.
+test "the floor beside a hill isn't a peak when the values are timestamps" {
+  points = weighted(List.filled_by(300, tick => {
+    (1.8e15 + F64(tick), if 100 <= tick <= 109 { 55 } else { 5 })
+  }))
+
+  expect find_peaks(line, points, 10.0).peaks.map(peak => peak.position[0]) == [1.8e15 + 104.5]
+}
