@@ -1,4 +1,4 @@
-import meanshift { Axis, Options, Point, Problem, find_peaks }
+import meanshift { Axis, Detail, Options, Point, Problem, find_peaks }
 import random
 import ./samples { at, clumps, line, members, plane, spots, weighted }
 
@@ -142,4 +142,27 @@ test "the limits on scale are where NOTES.md puts them" {
   expect find_peaks(line, at([0.0, each(1.1e300, -1.1e300)]), 1.0) fails :out_of_scale(0)
   expect find_peaks([Axis.wrapping(0.0, each(1e12, 1e-300))], at([0.0]), 1.0).peaks.size == 1
   expect find_peaks([Axis.wrapping(0.0, each(1.1e12, 0.9e-300))], [], 1.0) fails :out_of_scale(0)
+}
+
+test "moving the points far from 0 moves their peaks, and keeps the members" (
+  seed: u32,
+  power: u8,
+  detail: Detail,
+) {
+  // Whole numbers stay exact at any of these offsets.
+  points = clumps(seed, 1, 30).map(point => {
+    Point { ..point, position: [(point.position[0] * 10.0).round()] }
+  })
+
+  side = each(1.0, -1.0)
+  (near, far) = (side * 1e8, side * (2.0).powi(30 + power % 22))
+  [found, moved] = [near, far].map(offset => {
+    shifted = points.map(point => Point { ..point, position: [point.position[0] + offset] })
+    find_peaks(line, shifted, 7.0, Options { detail })
+  }) else panic("there are two offsets")
+
+  expect members(moved) == members(found)
+  for index, peak in moved.peaks {
+    expect (peak.position[0] - far).is_near(found.peaks[index].position[0] - near, 0.5)
+  }
 }
