@@ -36,6 +36,8 @@
   that width is measured along the ridge.
 - Equally heavy peaks come in an order that depends on their positions, and not on the input's order.
 - On a straight axis, a peak is never outside the range of the points.
+- Values far from 0, such as timestamps, group as they would near it. But if one axis's values span
+  over about 1e12 widths, rounding can give false peaks among those that are furthest from 0.
 - A point of weight 0 with no weight in reach is unsettled.
 - A call fails with `out_of_scale` if a value is over 1e300 widths from 0, if a wrapping axis is over
   1e12 widths around or under 1e-300, or if a unit times the width overflows or underflows.

@@ -14,6 +14,10 @@ part space_proofs
 // This leaves a place room to be divided by a cell's side without overflow.
 const farthest_place = 1e300
 
+// Values that are all more widths from 0 than this, as timestamps may be, are measured from the
+// nearest of them. Otherwise rounding would roughen the ground, and swallow a climb's short steps.
+const far_from_zero = 1e6
+
 // On a circle that's more widths around than this, rounding alone could keep a climb from settling.
 const longest_circle = 1e12
 const shortest_circle = 1e-300
@@ -71,8 +75,9 @@ fn Interval.value_at(self, angle: F64) -> F64 {
 // How one axis is laid out in a place, at one width.
 type Ruler = line(Line) | ring(Interval, Circle)
 
-// `scale` is the length of a width on the axis, and `extent` covers the points.
-data Line { index: Size, scale: F64, extent: Interval }
+// `scale` is the length of a width on the axis, `origin` is the value whose place is 0, and
+// `extent` covers the points.
+data Line { index: Size, scale: F64, origin: F64, extent: Interval }
 
 pub type Space {
   rulers: List<Ruler>,
@@ -105,7 +110,9 @@ pub fn Space.new(axes: [Axis], points: [Point], width: F64) -> Space fails Probl
       }
 
       extent = extent_of(points, index)
-      rulers.push(:line(Line { index: dimensions, scale, extent }))
+      nearest = max(extent.low, min(0.0, extent.high))
+      origin = if nearest.abs() / scale > far_from_zero { nearest } else { 0.0 }
+      rulers.push(:line(Line { index: dimensions, scale, origin, extent }))
       dimensions += 1
     }
   }
@@ -140,7 +147,7 @@ pub fn Space.site_at(self, position: [F64], weight: Int) -> Site {
   var place = List.filled(@dimensions, 0.0)
   for axis, ruler in @rulers {
     match ruler {
-      :line(line) => place[line.index] = position[axis] / line.scale
+      :line(line) => place[line.index] = (position[axis] - line.origin) / line.scale
       :ring(cycle, circle) => {
         (x, y) = cycle.place_on(circle.radius, position[axis])
         place[circle.index] = x
@@ -159,7 +166,8 @@ pub fn Space.position_of(self, place: [F64]) -> List<F64> {
 
   @rulers.map(ruler => match ruler {
     // An average lies among the points, but rounding could turn a color's 255 into a little more.
-    :line(line) => (place[line.index] * line.scale).clamp(line.extent.low, line.extent.high)
+    :line(line) =>
+      (line.origin + place[line.index] * line.scale).clamp(line.extent.low, line.extent.high)
     :ring(cycle, circle) => cycle.value_at(place[circle.index + 1].atan2(place[circle.index]))
   })
 }
