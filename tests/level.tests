@@ -239,3 +239,14 @@ test "the floor beside a hill isn't a peak when the values are timestamps" {
 
   expect find_peaks(line, points, 10.0).peaks.map(peak => peak.position[0]) == [1.8e15 + 104.5]
 }
+
+// A light ridge along the first axis, and a heavy one that's `gap` beside it.
+fn two_ridges(gap: F64) -> List<Point> {
+  floor_with_hill([[0.0]], 0.5, 1)
+    + floor_with_hill([[gap]], 0.5, 1).map(point => Point { ..point, weight: 200 })
+}
+
+test "a weightless point across a valley doesn't take away a plateau's peak" {
+  points = two_ridges(3.6) + [Point { position: [10.0, 0.96], weight: 0 }]
+  expect weights(find_peaks(plane, points, 1.0)) == [8000, 40]
+}
