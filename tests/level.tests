@@ -2,7 +2,7 @@
 
 import meanshift { Axis, Grouping, Point, find_peaks, sweep }
 import random
-import ./samples { at, line, plane, spots, weighted }
+import ./samples { at, clumps, line, members, plane, spots, weighted }
 
 const minutes: List<Axis> = [Axis.wrapping(0.0, 1440.0)]
 
@@ -249,4 +249,17 @@ fn two_ridges(gap: F64) -> List<Point> {
 test "a weightless point across a valley doesn't take away a plateau's peak" {
   points = two_ridges(3.6) + [Point { position: [10.0, 0.96], weight: 0 }]
   expect weights(find_peaks(plane, points, 1.0)) == [8000, 40]
+}
+
+test "weightless points don't change how the others are grouped" (seed: u32, gap: u8) {
+  var rng = random.new(seed)
+  points = each(two_ridges(between(3.4, 4.0, gap)), clumps(seed, 2, 20))
+  weightless = List.filled_by(20, _ => {
+    Point { position: [rng.float() * 20.0, rng.float() * 4.0], weight: 0 }
+  })
+
+  with_them = members(find_peaks(plane, points + weightless, 1.0))
+    .map(group => group.filter(member => member < points.size))
+    .filter(group => not group.is_empty())
+  expect with_them.sorted() == members(find_peaks(plane, points, 1.0)).sorted()
 }
