@@ -38,7 +38,8 @@
 - On a straight axis, a peak is never outside the range of the points.
 - Values far from 0, such as timestamps, group as they would near it. But if one axis's values span
   over about 1e12 widths, rounding can give false peaks among those that are furthest from 0.
-- A point of weight 0 with no weight in reach is unsettled.
+- A point of weight 0 with no weight in reach is unsettled. One that reaches a top that no other
+  point does makes a peak of weight 0, or joins it to the tops beside it.
 - A call fails with `out_of_scale` if a value is over 1e300 widths from 0, if a wrapping axis is over
   1e12 widths around or under 1e-300, or if a unit times the width overflows or underflows.
 - A point that comes to rest in a valley, on a saddle or on a level shoulder is nudged by 1/32 of a

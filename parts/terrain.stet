@@ -50,6 +50,8 @@ pub fn Terrain.new(take sites: List<Site>, dimensions: Size, circles: [Circle] =
 
   claim result.dimensions == dimensions
 
+  // A weightless site pulls on nothing, and mustn't be a stepping stone across a valley either.
+  sites.retain(site => site.weight > 0.0)
   Terrain { grid: Grid.new(sites, dimensions), sites, dimensions, circles }
 }
 
