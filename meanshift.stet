@@ -73,6 +73,8 @@ pub fn find_peaks(
     result.places_each_once(points.size) and result.conserves_weight(points)
   }
 
+  claim if succeeds { identical(result.width, width) }
+
   claim if succeeds {
     result.is_ranked() and every index, peak in result.peaks { peak.id == index }
   }

@@ -18,7 +18,7 @@ pub data Life { first_width: F64, last_width: F64, fate: Fate }
 
 // Gives each of the next level's peaks its id, and brings the lives up to that level.
 pub fn follow(previous: [Peak], edit next: Grouping, edit lives: List<Life>) {
-  proved require have_own_ids(previous, lives.size)
+  proved require have_own_ids(previous, lives.size), are_heaviest_first(previous)
   proved require any point_count: Size { next.places_each_once(point_count) }
   proved require every peak in previous {
     peak.members.size > 0 and next.keeps_together(peak.members)
@@ -56,6 +56,7 @@ fn pass_on_ids(
   edit lives: List<Life>,
 ) -> List<Size?> {
   proved require have_own_ids(previous, lives.size), successors.size == previous.size
+  proved require are_heaviest_first(previous)
   proved require every successor in successors {
     if successor is some(index) { index < next_count }
   }
@@ -111,7 +112,7 @@ pub spec fn are_true_lives(lives: [Life], levels: [Grouping]) -> Bool {
     and every index, level in levels {
       every peak in level.peaks {
         if index + 1 < levels.size {
-          is_true_outcome(peak, lives[peak.id], levels[index + 1])
+          is_true_outcome(peak, lives[peak.id], level.peaks, levels[index + 1])
         } else {
           lives[peak.id].fate == :survived
         }
@@ -126,6 +127,12 @@ pub spec fn have_own_ids(peaks: [Peak], life_count: Int) -> Bool {
   }
 }
 
+spec fn are_heaviest_first(peaks: [Peak]) -> Bool {
+  every later, peak in peaks {
+    every earlier in 0..later { peaks[earlier].weight >= peak.weight }
+  }
+}
+
 // Both ends of the range are tested widths, and the peak is at just the levels that are in it.
 spec fn has_true_range(life: Life, id: Int, levels: [Grouping]) -> Bool {
   life.first_width <= life.last_width
@@ -137,13 +144,18 @@ spec fn has_true_range(life: Life, id: Int, levels: [Grouping]) -> Bool {
 }
 
 // At the next level, a peak either lives on with all its members, or they're where its fate says.
-spec fn is_true_outcome(peak: Peak, life: Life, next: Grouping) -> Bool {
+// It only merges into a peak that was beside it at its own level, and was at least as heavy.
+spec fn is_true_outcome(peak: Peak, life: Life, peers: [Peak], next: Grouping) -> Bool {
   if has_id(next.peaks, peak.id) { return has_peak_with(next, peak.id, peak.members) }
   match life.fate {
     :survived => false
-    :merged_into(id) => has_peak_with(next, id, peak.members)
+    :merged_into(id) => has_peak_with(next, id, peak.members) and is_outweighed(peak, id, peers)
     :unsettled => grouping.are_among(peak.members, next.unsettled)
   }
+}
+
+spec fn is_outweighed(peak: Peak, id: Int, peers: [Peak]) -> Bool {
+  any peer in peers { peer.id == id and peer.weight >= peak.weight }
 }
 
 spec fn has_id(peaks: [Peak], id: Int) -> Bool {

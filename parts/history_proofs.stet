@@ -44,6 +44,13 @@ spec fn are_passed_on(
           after[previous[done].id],
         )
     })
+    and (every done in 0..count {
+      if successors[done] is some(index)
+          and index < inherited.size
+          and inherited[index] is some(id) {
+        is_outweighed(previous[done], id, previous)
+      }
+    })
     and every id in 0..before.size {
       identical(after[id], before[id]) or any done in 0..count { previous[done].id == id }
     }
@@ -101,7 +108,7 @@ pub spec fn is_true_step(previous: [Peak], next: Grouping, before: [Life], after
   before.size <= after.size
     and have_own_ids(next.peaks, after.size)
     and (every peak in previous {
-      peak.id < after.size and is_true_outcome(peak, after[peak.id], next)
+      peak.id < after.size and is_true_outcome(peak, after[peak.id], previous, next)
     })
     and every id in 0..after.size {
       if id >= before.size {
