@@ -12,6 +12,16 @@
 - **Where do the points of a level floor beside a hill belong?** Nothing pulls them either way, and
   the floor isn't a peak, so today they're unsettled. On a day with a steady background and one busy
   spell, that can be most of the weight. They could instead be given to the nearest hill.
+- **Should `fine` and `rough` keep a level floor free of peaks?** Today their cells roughen it. Counts
+  for each minute of a day with one busy spell, at a width of 10, give 39 or 46 peaks where `exact`
+  gives 1, and the false ones hold three quarters of the weight. Ignoring bumps as slight as the
+  cells' own would cure that, but would also drop real ones.
+- **Should a ripple count as peaks?** Equal points that are 1 to 2 widths apart ripple by up to 3%,
+  and today each crest is a peak, so that day has over 1,000 at a width of 0.9. A least depth for the
+  valley between two peaks would join them, but SPEC.md gives none.
+- **Should a long, gentle slope be climbed to its top?** Today its points run out of steps. Counts that
+  rise evenly from 1,000 to 2,439 over a day leave 96% of the weight unsettled at a width of 3
+  minutes. Longer strides would settle them, but could step over a slight peak.
 
 ## Rules that must always hold
 1. Every point ends at exactly one peak or is listed as unsettled.
@@ -50,4 +60,3 @@
 - When peaks merge, the heaviest lives on, or the one that was listed first if they tie.
 - A peak that's unsettled in a sweep ends there. Its members try again at the next width, together
   and from where it last was, and a peak that only they form has a new id.
-- With `fine` or `rough` detail, level ground can gain slight extra peaks, from the cells themselves.
