@@ -37,7 +37,7 @@ pub fn survey(terrain: Terrain, peaks: [Top], max_steps: Int) -> Survey {
   nothing_level = Survey { is_shelf: peaks.map(peak => peak.is_rising), plateaus: [] }
   if not peaks.any(peak => peak.is_loose) { return nothing_level }
   stones = Stones.new(terrain)
-  is_level = parallel.map(peaks, peak => stones.show_level_ground(terrain, peak, max_steps))
+  is_level = peaks.map(peak => stones.show_level_ground(terrain, peak, max_steps))
   if not is_level.has(true) { return nothing_level }
   ground = Ground {
     stones: stones.nearby,
@@ -87,8 +87,8 @@ fn Stones.show_level_ground(self, terrain: Terrain, peak: Top, max_steps: Int) -
   require peak.place.size == terrain.dimensions, @nearby.columns.size == terrain.dimensions
 
   if not peak.is_loose { return false }
-  @nearby.neighbors(peak.place, @search_radius(peak)).any(stone => {
-    footing = terrain.end_of_climb(@sites[stone].place, max_steps)
+  near = @nearby.neighbors(peak.place, @search_radius(peak)).map(stone => @sites[stone])
+  parallel.map(near, stone => terrain.end_of_climb(stone.place, max_steps)).any(footing => {
     least_extent <= distance(footing.place, peak.place) < stride
       and are_on_one_level(terrain, peak, footing)
   })
