@@ -1,38 +1,23 @@
 # Notes
 
 ## Open questions
-- **Should a run with one peak, or with a peak for every point, be able to win the suggestion?**
-  SPEC.md says "the longest tested run", so today every run counts, even one with no peaks because
-  nothing settled. A sweep that goes far past the last merge therefore suggests a single peak.
-- **How long is a run?** It's the number of tested widths in it, and not the distance between them.
-  The narrowest of equally long runs wins, and its middle width is suggested (the lower of two).
-- **Does each width of a sweep start again from the points?** No. The peaks of one width climb on at
-  the next and bring their members, so that the record is one of merges only. A point near a border
-  can therefore be in another group than it would be if that width were used alone.
-- **Where do the points of a level floor beside a hill belong?** Nothing pulls them either way, and
-  the floor isn't a peak, so today they're unsettled. On a day with a steady background and one busy
-  spell, that can be most of the weight. They could instead be given to the nearest hill.
-- **Should `fine` and `rough` keep a level floor free of peaks?** Today their cells roughen it. Counts
-  for each minute of a day with one busy spell, at a width of 10, give 39 or 46 peaks where `exact`
-  gives 1, and the false ones hold three quarters of the weight. Ignoring bumps as slight as the
-  cells' own would cure that, but would also drop real ones.
-- **Should a ripple count as peaks?** Equal points that are 1 to 2 widths apart ripple by up to 3%,
-  and today each crest is a peak, so that day has over 1,000 at a width of 0.9. A least depth for the
-  valley between two peaks would join them, but SPEC.md gives none.
-- **Should a long, gentle slope be climbed to its top?** Today its points run out of steps. Counts that
-  rise evenly from 1,000 to 2,439 over a day leave 96% of the weight unsettled at a width of 3
-  minutes. Longer strides would settle them, but could step over a slight peak.
+There are none.
 
 ## Rules that must always hold
-1. Every point ends at exactly one peak or is listed as unsettled.
+1. Every point ends at exactly one peak or is listed once as unsettled. A slight peak's members are
+   unsettled.
 2. No weight is lost or made up: a peak weighs what its members do, and the peaks and the unsettled
    points together weigh what went in.
 3. Values just either side of a wraparound count as close.
 4. A peak is a place where the density is highest locally, and its members are the points that climb
    there. The grid never hides a neighbor.
-5. As the width grows, points that share a peak stay together, and a peak's range is exactly the
-   tested widths at which it's found.
-6. The suggested width comes from the longest tested run with an unchanged peak count.
+5. As the width grows, points that share a peak stay together, even if it's slight. A peak's range is
+   exactly the tested widths at which it's among the peaks.
+6. The suggested width comes from the longest tested run with an unchanged peak count. A run with no
+   peaks never wins, unless no width has a peak.
+7. Bars never change what's found. At every width, the peaks and slight peaks together are exactly
+   the peaks found without bars, and a peak is slight just if it misses a bar.
+8. New bars on a finished answer give exactly what they'd have given from the start.
 
 ## Other rules
 - Tops are one peak, at the densest of them, if they're less than half a width apart, or up to a
@@ -57,6 +42,16 @@
   and a very flat top is only located that closely.
 - Distance on a wrapping axis is the chord across its circle. That's within 3% of the way around for
   values up to an eighth of a turn apart, and 64% of it for opposite ones.
-- When peaks merge, the heaviest lives on, or the one that was listed first if they tie.
-- A peak that's unsettled in a sweep ends there. Its members try again at the next width, together
+- A peak's share is its density divided by the greatest at its width, slight peaks included. That's
+  compared with the bar as it stands, so 7 in 100 clears 0.07, but of two crowds whose densities
+  differ only by rounding, just one clears a share of 1.
+- A bad bar is refused before any other bad input, and a bad least weight before a bad least share.
+- New bars on one level of a sweep treat it as a single width, so its ids no longer name lives.
+- A run's length is its number of tested widths. The narrowest of equally long runs wins, and its
+  middle width is suggested (the lower of two).
+- When peaks merge, the heaviest of those that cleared the bars lives on, or the one that was listed
+  first if they tie.
+- A peak that turns slight in a sweep ends as unsettled, but climbs on. If its members clear the bars
+  again without joining a living peak, that's a new life.
+- A peak that fails to settle in a sweep ends there. Its members try again at the next width, together
   and from where it last was, and a peak that only they form has a new id.
