@@ -45,7 +45,8 @@ pub type Sweep {
   pub readonly levels: List<Grouping>,
   // Every peak that was found at any width, by its id.
   pub readonly lives: List<Life>,
-  // The most levels in a row that have the same number of peaks. The narrowest wins a tie.
+  // The most levels in a row that have the same number of peaks. The narrowest wins a tie, and
+  // levels with no peaks only win if no level has one.
   pub readonly longest_run: Run,
 }
   claim @longest_run.is_longest_in(@levels)

@@ -124,6 +124,12 @@ test "a run's length is its number of widths, and the narrowest wins a tie" {
   expect sweep(line, points, [3.0]).suggested().width == 3.0
 }
 
+test "a run of widths where nothing settles doesn't win" {
+  swept = sweep(line, at([0.0, 2.0]), [0.1, 1.0, 1.01, 1.02], Options { max_steps: 5 })
+  expect swept.levels.map(level => level.peaks.size) == [2, 0, 0, 0]
+  expect swept.suggested().width == 0.1
+}
+
 test "widths_between keeps its ends exact and its ratio even" {
   expect widths_between(0.1, 1.6, 5).map(width => width.round_to(9)) == [0.1, 0.2, 0.4, 0.8, 1.6]
   expect widths_between(0.3, 0.7, 2) == [0.3, 0.7] and widths_between(0.3, 0.7, 1) == [0.3]
