@@ -10,6 +10,7 @@ import ./parts/history
 import ./parts/parties
 import ./parts/problem
 import ./parts/runs
+import ./parts/sifting
 import ./parts/space { Space }
 import ./parts/summits
 import ./parts/terrain { Terrain }
@@ -17,7 +18,9 @@ import ./parts/terrain { Terrain }
 pub type Axis = space.Axis
 pub type Point = grouping.Point
 pub type Peak = grouping.Peak
+pub type SlightPeak = grouping.SlightPeak
 pub type Grouping = grouping.Grouping
+pub type Bars = sifting.Bars
 pub type Life = history.Life
 pub type Fate = history.Fate
 pub type Run = runs.Run
@@ -38,6 +41,7 @@ pub data Options {
   detail: Detail = :exact,
   // A point that's still moving after this many steps is listed as unsettled.
   max_steps: StepLimit = 10_000,
+  bars: Bars = Bars {},
 }
 
 pub type Sweep {
@@ -80,15 +84,17 @@ pub fn find_peaks(
     result.is_ranked() and every index, peak in result.peaks { peak.id == index }
   }
 
-  claim if is_usable(width) and are_well_formed(axes, points) {
+  claim if are_in_range(options.bars) and is_usable(width) and are_well_formed(axes, points) {
     if space.are_in_scale(axes, points, width) { succeeds } else { fails :out_of_scale(_) }
   } else {
     fails
   }
 
+  check_bars(options.bars)
   check_width(width)
   check_points(axes, points)
-  regroup(axes, points, points, List<Size>.filled_by(points.size, index => index), width, options)
+  party_of = List<Size>.filled_by(points.size, index => index)
+  options.bars.sift(regroup(axes, points, points, party_of, width, options))
 }
 
 // Groups the points at each of the widths, which have to rise, and records how the peaks merge.
@@ -223,6 +229,11 @@ fn regroup(
   grouping.tally(points, width, found, reached)
 }
 
+fn check_bars(bars: Bars) fails Problem {
+  if bars.least_weight < 0 { fail :bad_least_weight(bars.least_weight) }
+  if not (0.0 <= bars.least_share <= 1.0) { fail :bad_least_share(bars.least_share) }
+}
+
 fn check_widths(widths: [F64]) fails Problem {
   if widths.is_empty() { fail :no_widths }
   for index, width in widths {
@@ -247,6 +258,10 @@ fn check_points(axes: [Axis], points: [Point]) fails Problem {
 }
 
 // The claims above use these terms, which are never compiled.
+
+spec fn are_in_range(bars: Bars) -> Bool {
+  bars.least_weight >= 0 and 0.0 <= bars.least_share <= 1.0
+}
 
 spec fn is_usable(width: F64) -> Bool { 0.0 < width < F64.infinity() }
 

@@ -19,13 +19,25 @@ pub data Peak {
   weight: Int,
 }
 
+// A peak that missed a bar. It has no id and no life, and its members are listed as unsettled.
+pub data SlightPeak {
+  // The index that it would have among the peaks if there were no bars.
+  rank: Size,
+  position: List<F64>,
+  density: F64,
+  members: List<Size>,
+  weight: Int,
+}
+
 pub data Grouping {
   width: F64,
   // The heaviest comes first.
   peaks: List<Peak>,
-  // The indexes of the points that reached no peak, in rising order.
+  // The indexes of the points that reached no peak or a slight one, in rising order.
   unsettled: List<Size>,
   unsettled_weight: Int,
+  // The heaviest comes first.
+  slight_peaks: List<SlightPeak> = [],
 }
 
 // A peak before its members are known.

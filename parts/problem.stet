@@ -1,4 +1,4 @@
-// Why an input was refused. Each number is an index into the points, the axes or the widths.
+// Why an input was refused. Each Size is an index into the points, the axes or the widths.
 
 pub type Problem =
   | bad_axis(Size)
@@ -10,6 +10,8 @@ pub type Problem =
   | negative_weight(Size)
   | too_heavy
   | out_of_scale(Size)
+  | bad_least_weight(Int)
+  | bad_least_share(F64)
 
 pub Problem is Shown {
   fn text(self) -> Text {
@@ -24,6 +26,8 @@ pub Problem is Shown {
       :negative_weight(point) => "point {point} has a negative weight"
       :too_heavy => "the total weight doesn't fit in an Int"
       :out_of_scale(axis) => "axis {axis} is too large or too small to measure in widths"
+      :bad_least_weight(weight) => "the least weight has to be 0 or more, which {weight} isn't"
+      :bad_least_share(share) => "the least share has to be from 0 to 1, which {share} isn't"
     }
   }
 }
