@@ -47,7 +47,7 @@ pub data Options {
 pub type Sweep {
   // There's one for each tested width, in the same order.
   pub readonly levels: List<Grouping>,
-  // Every peak that was found at any width, by its id.
+  // Every peak that cleared the bars at any width, by its id.
   pub readonly lives: List<Life>,
   // The most levels in a row that have the same number of peaks. The narrowest wins a tie, and
   // levels with no peaks only win if no level has one.
@@ -101,7 +101,7 @@ pub fn find_peaks(
 //
 // The first level is what `find_peaks` gives. After that, each peak climbs on from where it was and
 // brings its members, so groups never split. The members of a peak that became unsettled try again
-// together, from where it last was.
+// together, from where it last was. A slight peak climbs on like any other, but has no life.
 pub fn sweep(axes: [Axis], points: [Point], widths: [F64], options: Options = Options {}) -> Sweep
     fails Problem {
   claim if succeeds {
@@ -115,7 +115,9 @@ pub fn sweep(axes: [Axis], points: [Point], widths: [F64], options: Options = Op
       and every index, level in result.levels { identical(level.width, widths[index]) }
   }
 
-  claim if are_usable_and_rising(widths) and are_well_formed(axes, points) {
+  claim if are_in_range(options.bars)
+      and are_usable_and_rising(widths)
+      and are_well_formed(axes, points) {
     if every width in widths { space.are_in_scale(axes, points, width) } {
       succeeds
     } else {
@@ -125,9 +127,16 @@ pub fn sweep(axes: [Axis], points: [Point], widths: [F64], options: Options = Op
     fails
   }
 
+  check_bars(options.bars)
   check_widths(widths)
   check_points(axes, points)
-  var levels = List<Grouping>(), lives = List<Life>(), climbers = parties.alone(points)
+  record(climb_through(axes, points, widths, options), options.bars)
+}
+
+// Returns what's found at each width, before any bars.
+fn climb_through(axes: [Axis], points: [Point], widths: [F64], options: Options) -> List<Grouping>
+    fails Problem {
+  var levels = List<Grouping>(), climbers = parties.alone(points)
   for index, width in widths {
     invariant levels.size == index
       and every done, level in levels { identical(level.width, widths[done]) }
@@ -136,14 +145,13 @@ pub fn sweep(axes: [Axis], points: [Point], widths: [F64], options: Options = Op
     }
 
     invariant every done in 0..index { space.are_in_scale(axes, points, widths[done]) }
-    invariant history.are_true_lives(lives, levels)
     invariant climbers.are_in_range() and grouping.have_axes(climbers.starts, axes.size)
     invariant climbers.party_of.size == points.size and never_split(levels)
     invariant every earlier in levels {
       every peak in earlier.peaks { climbers.unite(peak.members) }
     }
 
-    var level = regroup(axes, points, climbers.starts, climbers.party_of, width, options)
+    level = regroup(axes, points, climbers.starts, climbers.party_of, width, options)
     prove every earlier in levels {
       every peak in earlier.peaks { level.keeps_together(peak.members) }
     } by {
@@ -151,6 +159,19 @@ pub fn sweep(axes: [Axis], points: [Point], widths: [F64], options: Options = Op
     }
 
     climbers = climbers.after(level)
+    levels.push(level)
+  }
+
+  levels
+}
+
+// Applies the bars to what was found at each width, and follows the peaks that clear them.
+fn record(take found: List<Grouping>, bars: Bars) -> Sweep {
+  var levels = List<Grouping>(), lives = List<Life>()
+  for unsifted in take found {
+    invariant history.are_true_lives(lives, levels)
+
+    var level = bars.sift(unsifted)
     spec earlier_lives = lives
     previous = if levels.last() is some(last) { last.peaks[..] } else { [] }
     history.follow(previous, edit level, edit lives)

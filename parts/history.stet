@@ -10,10 +10,12 @@ pub type Fate =
   | survived
   // Its members joined the peak with this id.
   | merged_into(Size)
-  // It ran out of steps or was left on a level floor, so its members are unsettled there.
+  // It missed a bar, ran out of steps or was left on a level floor, so its members are unsettled
+  // there.
   | unsettled
 
-// The tested widths at which a peak was found, which are the first, the last and all between.
+// The tested widths at which a peak was found and cleared the bars, which are the first, the last
+// and all between.
 pub data Life { first_width: F64, last_width: F64, fate: Fate }
 
 // Gives each of the next level's peaks its id, and brings the lives up to that level.

@@ -1,4 +1,6 @@
-import meanshift { Axis, Bars, Detail, Grouping, Options, Peak, Point, Problem, find_peaks }
+import meanshift {
+  Axis, Bars, Detail, Grouping, Life, Options, Peak, Point, Problem, Sweep, find_peaks, sweep,
+}
 import random
 import ./samples { clumps, line, members, spots, weighted }
 
@@ -64,10 +66,71 @@ test "a bar outside its range is refused, even with no points" {
   expect find_peaks(line, points, 1.0, barred(least_share: share)) fails :bad_least_share(_)
 }
 
+test "a sweep refuses a bar outside its range too" {
+  expect sweep(line, [], [1.0], barred(least_weight: -1)) fails :bad_least_weight(-1)
+  share = each(1.5, -0.1, F64.nan())
+  expect sweep(line, [], [1.0], barred(least_share: share)) fails :bad_least_share(_)
+}
+
 test "a refusal says which bar is wrong" {
   expect "{Problem.bad_least_weight(-1)}" == "the least weight has to be 0 or more, which -1 isn't"
   expect "{Problem.bad_least_share(1.5)}"
     == "the least share has to be from 0 to 1, which 1.5 isn't"
+}
+
+fn counts(swept: Sweep) -> List<Size> { swept.levels.map(level => level.peaks.size) }
+
+test "slight peaks can grow into a real one, whose life begins there" {
+  points = weighted([(23.5, 2), (0.5, 2), (12.0, 5)])
+  swept = sweep([Axis.wrapping(0.0, 24.0)], points, [0.25, 1.0, 2.0], barred(least_weight: 4))
+  expect counts(swept) == [1, 2, 2] and swept.suggested().width == 1.0
+  expect swept.suggested().peaks.map(peak => (peak.id, peak.members)) == [(0, [2]), (1, [0, 1])]
+  expect swept.lives == [
+    Life { first_width: 0.25, last_width: 2.0, fate: :survived },
+    Life { first_width: 1.0, last_width: 2.0, fate: :survived },
+  ]
+}
+
+test "widths where every peak is slight are only suggested if there are no others" {
+  points = weighted([(0.0, 2), (1.0, 2)])
+  widths = [0.1, 0.2, 0.3, 1.0]
+  late = sweep(line, points, widths, barred(least_weight: 3))
+  expect counts(late) == [0, 0, 0, 1] and late.suggested().width == 1.0
+
+  empty = sweep(line, points, widths, barred(least_weight: 5))
+  expect counts(empty) == [0, 0, 0, 0] and empty.lives.is_empty() and empty.suggested().width == 0.2
+}
+
+test "a peak that turns slight ends as unsettled" {
+  points = weighted([(0.0, 4), (100.0, 5), (101.0, 4), (102.0, 4)])
+  swept = sweep(line, points, [0.1, 4.0], barred(least_share: 0.5))
+  expect counts(swept) == [4, 1] and slight_spots(swept.levels[1]) == [0.0]
+  expect swept.levels[1].peaks.map(peak => (peak.weight, peak.density.round_to(2))) == [(13, 12.69)]
+  expect swept.levels[0].peaks.map(peak => (peak.members, swept.lives[peak.id])) == [
+    ([1], Life { first_width: 0.1, last_width: 4.0, fate: :survived }),
+    ([0], Life { first_width: 0.1, last_width: 0.1, fate: :unsettled }),
+    ([2], Life { first_width: 0.1, last_width: 0.1, fate: :merged_into(0) }),
+    ([3], Life { first_width: 0.1, last_width: 0.1, fate: :merged_into(0) }),
+  ]
+}
+
+test "a peak that clears the bars again has a new life" {
+  points = weighted([(0.0, 4), (20.0, 3), (1000.0, 5), (1001.0, 4), (1002.0, 4)])
+  swept = sweep(line, points, [0.1, 4.0, 50.0], barred(least_share: 0.5))
+  expect swept.levels.map(level => level.peaks.first_where(peak => peak.members.has(0))?.id)
+    == [1, none, 5]
+  expect swept.lives[1] == Life { first_width: 0.1, last_width: 0.1, fate: :unsettled }
+  expect swept.lives[5] == Life { first_width: 50.0, last_width: 50.0, fate: :survived }
+}
+
+test "a peak lives on when it merges with a heavier slight one" {
+  points = weighted([(0.0, 10), (10.0, 6), (11.5, 6)])
+  swept = sweep(line, points, [1.0, 8.0], barred(least_share: 0.9))
+  expect swept.levels[0].slight_peaks.map(peak => (peak.weight, peak.density.round_to(2)))
+    == [(12, 8.7)]
+  expect swept.levels.map(level => level.peaks.map(peak => (peak.id, peak.members)))
+    == [[(0, [0])], [(0, [0, 1, 2])]]
+  expect swept.lives == [Life { first_width: 1.0, last_width: 8.0, fate: :survived }]
 }
 
 const field: List<Axis> = [Axis.wrapping(0.0, 30.0), Axis.straight()]
@@ -117,4 +180,42 @@ test "bars only sort what's found into peaks and slight peaks" (seed: u32, n: u8
   answer = find_peaks(field, points, 0.7, Options { detail, bars })
   expect_sifted(answer, find_peaks(field, points, 0.7, Options { detail }), bars, points)
   for index, peak in answer.peaks { expect peak.id == index }
+}
+
+// Works out each level's ids and the lives from the members alone.
+fn expect_plain_lives(swept: Sweep) {
+  var lives = List<Life>(), previous = List<Peak>()
+  for level in swept.levels {
+    for earlier in previous { lives[earlier.id].fate = :unsettled }
+    for peak in level.peaks {
+      joined = previous.filter(earlier => peak.members.has(earlier.members[0]))
+      heaviest = joined.min_by(earlier => -earlier.weight)
+      expect peak.id == (heaviest?.id else lives.size)
+      first_width = if heaviest is none { level.width } else { lives[peak.id].first_width }
+      life = Life { first_width, last_width: level.width, fate: :survived }
+      for earlier in joined { lives[earlier.id].fate = :merged_into(peak.id) }
+      if heaviest is none { lives.push(life) } else { lives[peak.id] = life }
+    }
+
+    previous = level.peaks
+  }
+
+  expect swept.lives == lives
+}
+
+const some_widths: List<F64> = [0.2, 0.4, 0.8, 1.6, 3.2, 6.4]
+
+test "bars don't change a sweep's climbs, and only real peaks have lives" (
+  seed: u32,
+  n: u8,
+  detail: Detail,
+) {
+  points = noisy(seed)
+  bars = some_bars(n)
+  options = Options { detail, max_steps: each(8, 10_000) }
+  found = sweep(field, points, some_widths, options)
+  swept = sweep(field, points, some_widths, Options { ..options, bars })
+  for index, level in swept.levels { expect_sifted(level, found.levels[index], bars, points) }
+  expect_plain_lives(swept)
+  expect swept.suggested().peaks.is_empty() == counts(swept).all(count => count == 0)
 }
