@@ -10,7 +10,6 @@ import ./parts/history
 import ./parts/parties
 import ./parts/problem
 import ./parts/runs
-import ./parts/sifting
 import ./parts/space { Space }
 import ./parts/summits
 import ./parts/terrain { Terrain }
@@ -20,7 +19,7 @@ pub type Point = grouping.Point
 pub type Peak = grouping.Peak
 pub type SlightPeak = grouping.SlightPeak
 pub type Grouping = grouping.Grouping
-pub type Bars = sifting.Bars
+pub type Bars = grouping.Bars
 pub type Life = history.Life
 pub type Fate = history.Fate
 pub type Run = runs.Run
@@ -64,6 +63,12 @@ pub fn Sweep.suggested(self) -> read Grouping {
   @levels[(@longest_run.first + @longest_run.last) / 2]
 }
 
+// Returns what these bars would have given in place of the old ones, without climbing again.
+pub fn Sweep.with_bars(self, bars: Bars) -> Sweep fails Problem {
+  grouping.check_bars(bars)
+  record(@levels.map(level => grouping.restore(level)), bars)
+}
+
 // Moves each point uphill until it settles, and groups the points by the peak that they reach.
 //
 // The width says how much to smooth. Two equal points share a peak if they're less than about two
@@ -90,11 +95,11 @@ pub fn find_peaks(
     fails
   }
 
-  check_bars(options.bars)
+  grouping.check_bars(options.bars)
   check_width(width)
   check_points(axes, points)
   party_of = List<Size>.filled_by(points.size, index => index)
-  options.bars.sift(regroup(axes, points, points, party_of, width, options))
+  grouping.sift(regroup(axes, points, points, party_of, width, options), options.bars)
 }
 
 // Groups the points at each of the widths, which have to rise, and records how the peaks merge.
@@ -127,7 +132,7 @@ pub fn sweep(axes: [Axis], points: [Point], widths: [F64], options: Options = Op
     fails
   }
 
-  check_bars(options.bars)
+  grouping.check_bars(options.bars)
   check_widths(widths)
   check_points(axes, points)
   record(climb_through(axes, points, widths, options), options.bars)
@@ -166,12 +171,12 @@ fn climb_through(axes: [Axis], points: [Point], widths: [F64], options: Options)
 }
 
 // Applies the bars to what was found at each width, and follows the peaks that clear them.
-fn record(take found: List<Grouping>, bars: Bars) -> Sweep {
+fn record(take found: List<Grouping>, bars: Bars) -> Sweep fails Problem {
   var levels = List<Grouping>(), lives = List<Life>()
   for unsifted in take found {
     invariant history.are_true_lives(lives, levels)
 
-    var level = bars.sift(unsifted)
+    var level = grouping.sift(unsifted, bars)
     spec earlier_lives = lives
     previous = if levels.last() is some(last) { last.peaks[..] } else { [] }
     history.follow(previous, edit level, edit lives)
@@ -248,11 +253,6 @@ fn regroup(
   })
 
   grouping.tally(points, width, found, reached)
-}
-
-fn check_bars(bars: Bars) fails Problem {
-  if bars.least_weight < 0 { fail :bad_least_weight(bars.least_weight) }
-  if not (0.0 <= bars.least_share <= 1.0) { fail :bad_least_share(bars.least_share) }
 }
 
 fn check_widths(widths: [F64]) fails Problem {

@@ -1,6 +1,6 @@
 // Times the package on large made-up inputs, and checks that it finds the crowds that were planted.
 
-import meanshift { Axis, Detail, Grouping, Options, Point }
+import meanshift { Axis, Bars, Detail, Grouping, Options, Point }
 import random
 
 const crowd_count = 5
@@ -40,6 +40,16 @@ fn time_sweep(axes: [Axis], count: Size, detail: Detail) {
   })
 }
 
+// Every peak is slight at first, so the new bars have to move nearly every point.
+fn time_new_bars(axes: [Axis], count: Size) {
+  points = crowds(count, axes.size, 1.0)
+  options = Options { detail: :rough, bars: Bars { least_weight: count } }
+  swept = meanshift.sweep(axes, points, meanshift.widths_between(0.25, 8.0, 20), options)
+  time("{count} points, {axes.size} axes, 20 widths, new bars", points, () => {
+    swept.with_bars(Bars { least_weight: count / 100 }).suggested()
+  })
+}
+
 fn main() {
   plane = List.filled(2, Axis.straight())
   time_one_width(plane, 20_000, :exact)
@@ -50,4 +60,5 @@ fn main() {
   time_one_width(List.filled(3, Axis.straight()), 1_000_000, :rough)
   time_sweep(plane, 20_000, :exact)
   time_sweep(plane, 1_000_000, :rough)
+  time_new_bars(plane, 1_000_000)
 }

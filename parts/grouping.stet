@@ -1,6 +1,8 @@
 // The answer for one width, and the bookkeeping that builds it from where each point ended.
 
-part grouping_proofs
+import ./problem { Problem }
+
+part grouping_proofs, sifting
 
 // A position has one number for each axis. A point of weight 3 counts as three points of weight 1,
 // and one of weight 0 climbs without pulling on the others.

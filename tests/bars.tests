@@ -133,6 +133,61 @@ test "a peak lives on when it merges with a heavier slight one" {
   expect swept.lives == [Life { first_width: 1.0, last_width: 8.0, fate: :survived }]
 }
 
+test "a finished sweep can lose its bars, and get them back" {
+  points = weighted([(0.0, 10), (10.0, 6), (11.5, 6)])
+  swept = sweep(line, points, [1.0, 8.0], barred(least_share: 0.9))
+  lowered = swept.with_bars(Bars {})
+  expect lowered == sweep(line, points, [1.0, 8.0])
+  expect members(lowered.levels[0]) == [[1, 2], [0]]
+    and lowered.lives == [
+      Life { first_width: 1.0, last_width: 8.0, fate: :survived },
+      Life { first_width: 1.0, last_width: 1.0, fate: :merged_into(0) },
+    ]
+
+  expect lowered.with_bars(Bars { least_share: 0.9 }) == swept
+}
+
+test "equally heavy peaks get their order back, whichever of them was slight" {
+  // The pair is as heavy as each single point, but less dense.
+  x = each(-30.0, 10.0, 50.0)
+  points = weighted([(0.0, 4), (20.0, 4), (x, 2), (x + 1.5, 2)])
+  found = find_peaks(line, points, 1.0, barred(least_share: 0.9))
+  expect found.slight_peaks.map(peak => peak.members) == [[2, 3]]
+  expect found.with_bars(Bars {}) == find_peaks(line, points, 1.0)
+}
+
+test "new bars are refused if they're out of range" {
+  swept = sweep(line, [], [1.0])
+  light = Bars { least_weight: -1 }
+  expect swept.with_bars(light) fails :bad_least_weight(-1)
+  expect swept.suggested().with_bars(light) fails :bad_least_weight(-1)
+  odd = Bars { least_share: each(1.5, -0.1, F64.nan()) }
+  expect swept.with_bars(odd) fails :bad_least_share(_)
+  expect swept.suggested().with_bars(odd) fails :bad_least_share(_)
+}
+
+test "new bars on one level of a sweep number its peaks as a single width does" {
+  level = sweep(line, weighted([(0.0, 3), (1.0, 2), (50.0, 4)]), [0.1, 2.0]).levels[1]
+  expect level.peaks.map(peak => peak.id) == [1, 0]
+  expect level.with_bars(Bars {}).peaks.map(peak => peak.id) == [0, 1]
+}
+
+test "the largest total weight is kept exactly as the bars change" {
+  points = weighted([(0.0, Int.max_value() - 1), (20.0, 1)])
+  found = find_peaks(line, points, 1.0, barred(least_weight: Int.max_value()))
+  expect found.unsettled_weight == Int.max_value()
+  expect found.with_bars(Bars {}) == find_peaks(line, points, 1.0)
+}
+
+test "new bars still work after a caller has edited the answer, unless it's too heavy" {
+  points = weighted([(0.0, 8), (20.0, 4), (40.0, 3)])
+  var found = find_peaks(line, points, 1.0, barred(least_weight: 4))
+  _ = found.peaks.pop()
+  expect members(found.with_bars(Bars {})) == [[0], [2]]
+  found.peaks[0].weight = Int.max_value() - 1
+  expect found.with_bars(Bars { least_weight: Int.max_value() }) fails :too_heavy
+}
+
 const field: List<Axis> = [Axis.wrapping(0.0, 30.0), Axis.straight()]
 
 // Strays around the clumps give many peaks of equal weight, and a few weightless unsettled points.
@@ -218,4 +273,21 @@ test "bars don't change a sweep's climbs, and only real peaks have lives" (
   for index, level in swept.levels { expect_sifted(level, found.levels[index], bars, points) }
   expect_plain_lives(swept)
   expect swept.suggested().peaks.is_empty() == counts(swept).all(count => count == 0)
+}
+
+test "new bars give what they'd have given from the start" (
+  seed: u32,
+  tries: [u8; 3],
+  detail: Detail,
+) {
+  points = noisy(seed)
+  options = Options { detail, max_steps: each(8, 10_000) }
+  var found = find_peaks(field, points, 0.7, options)
+  var swept = sweep(field, points, some_widths, options)
+  for bars in tries.map(n => some_bars(n)) + [Bars {}] {
+    found = found.with_bars(bars)
+    expect found == find_peaks(field, points, 0.7, Options { ..options, bars })
+    swept = swept.with_bars(bars)
+    expect swept == sweep(field, points, some_widths, Options { ..options, bars })
+  }
 }
