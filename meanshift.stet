@@ -14,6 +14,8 @@ import ./parts/space { Space }
 import ./parts/summits
 import ./parts/terrain { Terrain }
 
+part parts/meanshift_proofs
+
 pub type Axis = space.Axis
 pub type Point = grouping.Point
 pub type Peak = grouping.Peak
@@ -55,6 +57,7 @@ pub type Sweep {
   claim @longest_run.is_longest_in(@levels)
   claim never_split(@levels)
   claim history.are_true_lives(@lives, @levels)
+  claim can_be_restored(@levels)
 
 // Returns the level in the middle of the longest run. Its `width` is the suggested width.
 pub fn Sweep.suggested(self) -> read Grouping {
@@ -65,6 +68,17 @@ pub fn Sweep.suggested(self) -> read Grouping {
 
 // Returns what these bars would have given in place of the old ones, without climbing again.
 pub fn Sweep.with_bars(self, bars: Bars) -> Sweep fails Problem {
+  claim succeeds == are_in_range(bars)
+  claim if succeeds {
+    every found: List<Grouping> {
+      every old_bars: Bars {
+        if are_findings(found) and are_sifted_from(@levels, found, old_bars) {
+          identical(result, record(found, bars))
+        }
+      }
+    }
+  }
+
   grouping.check_bars(bars)
   record(@levels.map(level => grouping.restore(level)), bars)
 }
@@ -99,7 +113,13 @@ pub fn find_peaks(
   check_width(width)
   check_points(axes, points)
   party_of = List<Size>.filled_by(points.size, index => index)
-  grouping.sift(regroup(axes, points, points, party_of, width, options), options.bars)
+  found = regroup(axes, points, points, party_of, width, options.detail, options.max_steps)
+  spec unsifted = found
+  sifted = grouping.sift(found, options.bars)
+  proof grouping.sifting_keeps_places(sifted, unsifted, options.bars, points.size)
+  proof grouping.sifting_keeps_weight(sifted, unsifted, options.bars, points)
+  proof grouping.sifting_keeps_ranks(sifted, unsifted, options.bars)
+  sifted
 }
 
 // Groups the points at each of the widths, which have to rise, and records how the peaks merge.
@@ -135,12 +155,45 @@ pub fn sweep(axes: [Axis], points: [Point], widths: [F64], options: Options = Op
   grouping.check_bars(options.bars)
   check_widths(widths)
   check_points(axes, points)
-  record(climb_through(axes, points, widths, options), options.bars)
+  found = climb_through(axes, points, widths, options.detail, options.max_steps)
+  spec unsifted = found
+  swept = record(found, options.bars)
+  prove every index, level in swept.levels {
+    level.places_each_once(points.size) and level.conserves_weight(points) and level.is_ranked()
+  } by {
+    grouping.sifting_keeps_places(level, unsifted[index], options.bars, points.size)
+    grouping.sifting_keeps_weight(level, unsifted[index], options.bars, points)
+    grouping.sifting_keeps_ranks(level, unsifted[index], options.bars)
+  }
+
+  swept
 }
 
 // Returns what's found at each width, before any bars.
-fn climb_through(axes: [Axis], points: [Point], widths: [F64], options: Options) -> List<Grouping>
-    fails Problem {
+fn climb_through(
+  axes: [Axis],
+  points: [Point],
+  widths: [F64],
+  detail: Detail,
+  max_steps: StepLimit,
+) -> List<Grouping> fails Problem {
+  proved require are_usable_and_rising(widths)
+  proved require grouping.have_axes(points, axes.size), grouping.have_usable_weights(points)
+
+  claim if succeeds {
+    are_findings(result) and result.size == widths.size and every index, level in result {
+      identical(level.width, widths[index])
+        and level.places_each_once(points.size)
+        and level.conserves_weight(points)
+    }
+  }
+
+  claim if every width in widths { space.are_in_scale(axes, points, width) } {
+    succeeds
+  } else {
+    fails :out_of_scale(_)
+  }
+
   var levels = List<Grouping>(), climbers = parties.alone(points)
   for index, width in widths {
     invariant levels.size == index
@@ -149,6 +202,7 @@ fn climb_through(axes: [Axis], points: [Point], widths: [F64], options: Options)
       level.places_each_once(points.size) and level.conserves_weight(points) and level.is_ranked()
     }
 
+    invariant every level in levels { level.is_unsifted() }
     invariant every done in 0..index { space.are_in_scale(axes, points, widths[done]) }
     invariant climbers.are_in_range() and grouping.have_axes(climbers.starts, axes.size)
     invariant climbers.party_of.size == points.size and never_split(levels)
@@ -156,7 +210,7 @@ fn climb_through(axes: [Axis], points: [Point], widths: [F64], options: Options)
       every peak in earlier.peaks { climbers.unite(peak.members) }
     }
 
-    level = regroup(axes, points, climbers.starts, climbers.party_of, width, options)
+    level = regroup(axes, points, climbers.starts, climbers.party_of, width, detail, max_steps)
     prove every earlier in levels {
       every peak in earlier.peaks { level.keeps_together(peak.members) }
     } by {
@@ -172,11 +226,18 @@ fn climb_through(axes: [Axis], points: [Point], widths: [F64], options: Options)
 
 // Applies the bars to what was found at each width, and follows the peaks that clear them.
 fn record(take found: List<Grouping>, bars: Bars) -> Sweep fails Problem {
+  proved require are_findings(found)
+
+  claim succeeds and are_sifted_from(result.levels, old found, bars)
+
+  spec all = found
   var levels = List<Grouping>(), lives = List<Life>()
-  for unsifted in take found {
+  for index, unsifted in take found {
+    invariant are_sifted_from(levels, all[..index], bars)
     invariant history.are_true_lives(lives, levels)
 
     var level = grouping.sift(unsifted, bars)
+    proof level_can_follow(levels, level, all, bars)
     spec earlier_lives = lives
     previous = if levels.last() is some(last) { last.peaks[..] } else { [] }
     history.follow(previous, edit level, edit lives)
@@ -184,6 +245,7 @@ fn record(take found: List<Grouping>, bars: Bars) -> Sweep fails Problem {
     levels.push(level)
   }
 
+  proof sifted_levels_keep_rules(levels, all, bars)
   longest_run = runs.longest_run(levels)
   Sweep { levels, lives, longest_run }
 }
@@ -213,7 +275,8 @@ fn regroup(
   starts: [Point],
   party_of: [Size],
   width: F64,
-  options: Options,
+  detail: Detail,
+  max_steps: StepLimit,
 ) -> Grouping fails Problem {
   proved require grouping.have_axes(points, axes.size), grouping.have_axes(starts, axes.size)
   proved require grouping.have_usable_weights(points)
@@ -223,6 +286,7 @@ fn regroup(
     result.places_each_once(points.size)
       and result.conserves_weight(points)
       and result.is_ranked()
+      and result.is_unsifted()
       and result.keeps_parties(party_of)
       and identical(result.width, width)
   }
@@ -236,7 +300,7 @@ fn regroup(
   scaled = Space.new(axes, points, width)
   sites = points.map(point => scaled.site_at(point.position, point.weight))
   terrain = Terrain.new(
-    grid.pool(sites, scaled.dimensions, options.detail.cell_side).sites,
+    grid.pool(sites, scaled.dimensions, detail.cell_side).sites,
     scaled.dimensions,
     scaled.circles(),
   )
@@ -244,9 +308,9 @@ fn regroup(
   pools = grid.pool(
     starts.map(start => scaled.site_at(start.position, start.weight)),
     scaled.dimensions,
-    options.detail.cell_side,
+    detail.cell_side,
   )
-  ascent = summits.ascend(terrain, pools.sites, options.max_steps)
+  ascent = summits.ascend(terrain, pools.sites, max_steps)
   reached = party_of.map(party => ascent.reached[pools.pool_of[party]])
   found = ascent.tops.map(top => {
     Summit { position: scaled.position_of(top.place), density: top.density }
@@ -308,5 +372,27 @@ spec fn never_split(levels: [Grouping]) -> Bool {
     every earlier in 0..index {
       every peak in levels[earlier].peaks { later.keeps_together(peak.members) }
     }
+  }
+}
+
+// These are what a sweep finds at each width, before any bars.
+spec fn are_findings(found: [Grouping]) -> Bool {
+  found.size > 0 and never_split(found) and every index, level in found {
+    level.is_unsifted()
+      and level.places_all_once()
+      and level.is_ranked()
+      and level.width > 0.0
+      and every earlier in 0..index { found[earlier].width < level.width }
+  }
+}
+
+spec fn are_sifted_from(levels: [Grouping], found: [Grouping], bars: Bars) -> Bool {
+  levels.size == found.size
+    and every index, level in levels { level.is_sifted_from(found[index], bars) }
+}
+
+spec fn can_be_restored(levels: [Grouping]) -> Bool {
+  any found: List<Grouping> {
+    any bars: Bars { are_findings(found) and are_sifted_from(levels, found, bars) }
   }
 }

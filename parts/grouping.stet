@@ -2,7 +2,7 @@
 
 import ./problem { Problem }
 
-part grouping_proofs, sifting
+part grouping_proofs, sifting, sifting_proofs
 
 // A position has one number for each axis. A point of weight 3 counts as three points of weight 1,
 // and one of weight 0 climbs without pulling on the others.
@@ -54,7 +54,7 @@ pub fn tally(points: [Point], width: F64, summits: [Summit], reached: [Size?]) -
   claim result.places_each_once(points.size)
   claim result.conserves_weight(points)
   claim identical(result.width, width)
-  claim result.is_ranked()
+  claim result.is_ranked() and result.is_unsifted()
   claim every peak in result.peaks {
     any summit in summits { identical(peak.position, summit.position) }
   }
@@ -69,6 +69,8 @@ pub fn tally(points: [Point], width: F64, summits: [Summit], reached: [Size?]) -
   var unsettled = List<Size>(), unsettled_weight = 0
   for index, point in points {
     invariant are_placed_once(peaks, unsettled, index)
+    invariant is_rising(unsettled) and every point in unsettled { point < index }
+    invariant unsettled_weight >= 0 and every peak in peaks { peak.weight >= 0 }
     invariant are_weighed(peaks, unsettled, unsettled_weight, points)
     invariant peaks.sum(peak => peak.weight) + unsettled_weight == total_weight(points[..index])
 

@@ -25,10 +25,30 @@ pub fn Grouping.with_bars(self, bars: Bars) -> Grouping fails Problem {
 
 // Sets aside the peaks that miss a bar, and lists their members as unsettled.
 pub fn sift(take found: Grouping, bars: Bars) -> Grouping fails Problem {
+  claim if (old found).is_unsifted() { succeeds and result.is_sifted_from(old found, bars) }
+  claim if succeeds {
+    every index, peak in result.peaks { peak.id == index }
+  }
+
+  spec before = found
   greatest = greatest_density(found.peaks)
   var peaks = List<Peak>(), slight_peaks = List<SlightPeak>()
   var unsettled = take found.unsettled, unsettled_weight = found.unsettled_weight
   for rank, peak in take found.peaks {
+    invariant every index, real in peaks { real.id == index }
+    invariant if before.is_unsifted() {
+      are_real(peaks, clearing(before.peaks[..rank], bars, greatest))
+        and are_slight(slight_peaks, missing(before.peaks[..rank], bars, greatest))
+        and identical(
+          unsettled,
+          before.unsettled + members_of(missing(before.peaks[..rank], bars, greatest)),
+        )
+        and unsettled_weight
+          == before.unsettled_weight
+            + missing(before.peaks[..rank], bars, greatest).sum(peak => peak.weight)
+    }
+
+    proof sift_one_more(before.peaks, bars, greatest, rank)
     if bars.are_missed_by(peak, greatest) {
       unsettled.extend(peak.members)
 
@@ -48,10 +68,42 @@ pub fn sift(take found: Grouping, bars: Bars) -> Grouping fails Problem {
 // Undoes `sift`: puts each slight peak back at its rank, and takes its members out of the
 // unsettled.
 pub fn restore(sifted: Grouping) -> Grouping fails Problem {
+  claim every found: Grouping {
+    every bars: Bars {
+      if sifted.is_sifted_from(found, bars) and found.is_unsifted() and found.places_all_once() {
+        succeeds and identical(result, found)
+      }
+    }
+  }
+
   var peaks = List<Peak>(), real_count: Size = 0, slight_count: Size = 0
   var unsettled_weight = sifted.unsettled_weight
   while real_count < sifted.peaks.size or slight_count < sifted.slight_peaks.size {
+    decreases sifted.peaks.size - real_count + sifted.slight_peaks.size - slight_count
+    invariant real_count <= sifted.peaks.size and slight_count <= sifted.slight_peaks.size
+    invariant peaks.size == real_count + slight_count
+    invariant unsettled_weight
+      == sifted.unsettled_weight - sifted.slight_peaks[..slight_count].sum(slight => slight.weight)
+    invariant every found: Grouping {
+      every bars: Bars {
+        if sifted.is_sifted_from(found, bars) and found.is_unsifted() {
+          is_restored_to(peaks, slight_count, found, bars)
+        }
+      }
+    }
+
     id = peaks.size
+    prove every found: Grouping {
+      every bars: Bars {
+        if sifted.is_sifted_from(found, bars) and found.is_unsifted() {
+          is_next(sifted, found, bars, id, slight_count) and sifted.holds_slight_weight()
+        }
+      }
+    } by {
+      next_is_found(sifted, found, bars, id, slight_count)
+      slight_weight_is_held(sifted, found, bars)
+    }
+
     if sifted.slight_peaks.get(slight_count) is some(slight)
         and (slight.rank <= id or real_count == sifted.peaks.size) {
       SlightPeak { position, density, members, weight, .. } = slight
@@ -66,11 +118,23 @@ pub fn restore(sifted: Grouping) -> Grouping fails Problem {
 
   is_slight = mark_members(sifted.slight_peaks)
   unsettled = sifted.unsettled.filter(point => point >= is_slight.size or not is_slight[point])
+  prove every found: Grouping {
+    every bars: Bars {
+      if sifted.is_sifted_from(found, bars) and found.is_unsifted() and found.places_all_once() {
+        identical(unsettled, found.unsettled)
+      }
+    }
+  } by {
+    unsettled_are_found(sifted, found, bars, is_slight)
+  }
+
   Grouping { width: sifted.width, peaks, unsettled, unsettled_weight }
 }
 
 // Returns whether each point is in one of these peaks, up to the last point that is.
 fn mark_members(slight_peaks: [SlightPeak]) -> List<Bool> {
+  claim marks_members(result, slight_peaks)
+
   var is_member = List<Bool>()
   for peak in slight_peaks {
     for member in peak.members {
@@ -85,10 +149,15 @@ fn mark_members(slight_peaks: [SlightPeak]) -> List<Bool> {
 // Dividing keeps a peak that's exactly at the bar: 7 / 100 rounds to 0.07, but 0.07 * 100 is
 // over 7.
 fn Bars.are_missed_by(self, peak: Peak, greatest: F64) -> Bool {
+  claim result == misses(peak, self, greatest)
+
   peak.weight < @least_weight or (@least_share > 0.0 and peak.density / greatest < @least_share)
 }
 
 fn greatest_density(peaks: [Peak]) -> F64 {
+  claim every peak in peaks { not (peak.density > result) }
+  claim identical(result, 0.0) or any peak in peaks { identical(peak.density, result) }
+
   var greatest = 0.0
   for peak in peaks {
     if peak.density > greatest { greatest = peak.density }
@@ -96,3 +165,64 @@ fn greatest_density(peaks: [Peak]) -> F64 {
 
   greatest
 }
+
+// The claims use these terms, which are never compiled.
+
+// No bars have been applied to it, and its weights can be added up in any order.
+pub spec fn Grouping.is_unsifted(self) -> Bool {
+  @slight_peaks.size == 0
+    and is_rising(@unsettled)
+    and (every index, peak in @peaks { peak.id == index and peak.weight >= 0 })
+    and 0 <= @unsettled_weight <= Int.max_value() - @peaks.sum(peak => peak.weight)
+}
+
+pub spec fn Grouping.places_all_once(self) -> Bool {
+  any point_count: Size { @places_each_once(point_count) }
+}
+
+// The peaks are the found ones that clear the bars, and the slight peaks are the rest, both in the
+// order that they had. The slight peaks' members and weight have joined the unsettled.
+pub spec fn Grouping.is_sifted_from(self, found: Grouping, bars: Bars) -> Bool {
+  greatest = greatest_density(found.peaks)
+  missed = missing(found.peaks, bars, greatest)
+  identical(@width, found.width)
+    and are_real(@peaks, clearing(found.peaks, bars, greatest))
+    and are_slight(@slight_peaks, missed)
+    and is_permutation(@unsettled, found.unsettled + members_of(missed))
+    and is_rising(@unsettled)
+    and @unsettled_weight == found.unsettled_weight + missed.sum(peak => peak.weight)
+}
+
+spec fn misses(peak: Peak, bars: Bars, greatest: F64) -> Bool {
+  is_light = peak.weight < bars.least_weight
+  is_thin = bars.least_share > 0.0 and peak.density / greatest < bars.least_share
+  is_light or is_thin
+}
+
+spec fn missing(peaks: [Peak], bars: Bars, greatest: F64) -> [Peak] {
+  peaks.filter(peak => misses(peak, bars, greatest))
+}
+
+spec fn clearing(peaks: [Peak], bars: Bars, greatest: F64) -> [Peak] {
+  peaks.filter(peak => not misses(peak, bars, greatest))
+}
+
+// Only the ids may differ.
+spec fn are_real(peaks: [Peak], found: [Peak]) -> Bool {
+  peaks.size == found.size
+    and every index, peak in peaks { identical(peak, Peak { ..found[index], id: peak.id }) }
+}
+
+spec fn are_slight(slight_peaks: [SlightPeak], found: [Peak]) -> Bool {
+  slight_peaks.size == found.size
+    and every index, slight in slight_peaks { is_slight_for(slight, found[index]) }
+}
+
+spec fn is_slight_for(slight: SlightPeak, peak: Peak) -> Bool {
+  SlightPeak { rank, position, density, members, weight } = slight
+  identical(peak, Peak { id: rank, position, density, members, weight })
+}
+
+spec fn members_of(peaks: [Peak]) -> [Size] { peaks.flat_map(peak => peak.members) }
+
+spec fn is_rising(points: [Size]) -> Bool { points.sorted((a, b) => a < b) }
