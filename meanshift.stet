@@ -68,7 +68,7 @@ pub fn Sweep.suggested(self) -> read Grouping {
 
 // Returns what these bars would have given in place of the old ones, without climbing again.
 pub fn Sweep.with_bars(self, bars: Bars) -> Sweep fails Problem {
-  claim succeeds == are_in_range(bars)
+  claim succeeds == bars.are_in_range()
   claim if succeeds {
     every found: List<Grouping> {
       every old_bars: Bars {
@@ -100,10 +100,18 @@ pub fn find_peaks(
   claim if succeeds { identical(result.width, width) }
 
   claim if succeeds {
+    climbed = climb_once(axes, points, width, options.detail, options.max_steps)
+    climbed.is_unsifted()
+      and climbed.places_each_once(points.size)
+      and result.is_sifted_from(climbed, options.bars)
+      and identical(result, grouping.sift(climbed, options.bars))
+  }
+
+  claim if succeeds {
     result.is_ranked() and every index, peak in result.peaks { peak.id == index }
   }
 
-  claim if are_in_range(options.bars) and is_usable(width) and are_well_formed(axes, points) {
+  claim if options.bars.are_in_range() and is_usable(width) and are_well_formed(axes, points) {
     if space.are_in_scale(axes, points, width) { succeeds } else { fails :out_of_scale(_) }
   } else {
     fails
@@ -112,8 +120,7 @@ pub fn find_peaks(
   grouping.check_bars(options.bars)
   check_width(width)
   check_points(axes, points)
-  party_of = List<Size>.filled_by(points.size, index => index)
-  found = regroup(axes, points, points, party_of, width, options.detail, options.max_steps)
+  found = climb_once(axes, points, width, options.detail, options.max_steps)
   spec unsifted = found
   sifted = grouping.sift(found, options.bars)
   proof grouping.sifting_keeps_places(sifted, unsifted, options.bars, points.size)
@@ -140,7 +147,14 @@ pub fn sweep(axes: [Axis], points: [Point], widths: [F64], options: Options = Op
       and every index, level in result.levels { identical(level.width, widths[index]) }
   }
 
-  claim if are_in_range(options.bars)
+  claim if succeeds {
+    climbed = climb_through(axes, points, widths, options.detail, options.max_steps)
+    are_findings(climbed)
+      and are_sifted_from(result.levels, climbed, options.bars)
+      and identical(result, record(climbed, options.bars))
+  }
+
+  claim if options.bars.are_in_range()
       and are_usable_and_rising(widths)
       and are_well_formed(axes, points) {
     if every width in widths { space.are_in_scale(axes, points, width) } {
@@ -167,6 +181,20 @@ pub fn sweep(axes: [Axis], points: [Point], widths: [F64], options: Options = Op
   }
 
   swept
+}
+
+// Returns what's found at one width, before any bars.
+fn climb_once(
+  axes: [Axis],
+  points: [Point],
+  width: F64,
+  detail: Detail,
+  max_steps: StepLimit,
+) -> Grouping fails Problem {
+  proved require grouping.have_axes(points, axes.size), grouping.have_usable_weights(points)
+
+  party_of = List<Size>.filled_by(points.size, index => index)
+  regroup(axes, points, points, party_of, width, detail, max_steps)
 }
 
 // Returns what's found at each width, before any bars.
@@ -343,10 +371,6 @@ fn check_points(axes: [Axis], points: [Point]) fails Problem {
 }
 
 // The claims above use these terms, which are never compiled.
-
-spec fn are_in_range(bars: Bars) -> Bool {
-  bars.least_weight >= 0 and 0.0 <= bars.least_share <= 1.0
-}
 
 spec fn is_usable(width: F64) -> Bool { 0.0 < width < F64.infinity() }
 

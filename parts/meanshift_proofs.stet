@@ -1,6 +1,96 @@
-// Why a sweep keeps its rules whatever the bars are.
+// The rules about bars that compare two calls, and why a sweep keeps its own rules with any bars.
 
 part of meanshift
+
+// Bars never change what's found. They only sort it into peaks and slight peaks.
+pub proof fn bars_only_sift(axes: [Axis], points: [Point], width: F64, options: Options) {
+  claim if find_peaks(axes, points, width, Options { ..options, bars: Bars {} }) returns plain {
+    if find_peaks(axes, points, width, options) returns barred {
+      barred.is_sifted_from(plain, options.bars)
+    }
+  }
+
+  prove if find_peaks(axes, points, width, Options { ..options, bars: Bars {} }) returns plain {
+    identical(plain, climb_once(axes, points, width, options.detail, options.max_steps))
+  } by {
+    grouping.no_bars_change_nothing(
+      find_peaks(axes, points, width, Options { ..options, bars: Bars {} }),
+      climb_once(axes, points, width, options.detail, options.max_steps),
+    )
+  }
+}
+
+// The same holds at each width of a sweep, where ids name lives and so can differ.
+pub proof fn bars_only_sift_a_sweep(
+  axes: [Axis],
+  points: [Point],
+  widths: [F64],
+  options: Options,
+) {
+  claim if sweep(axes, points, widths, Options { ..options, bars: Bars {} }) returns plain {
+    if sweep(axes, points, widths, options) returns barred {
+      found = climb_through(axes, points, widths, options.detail, options.max_steps)
+      are_sifted_from(barred.levels, found, options.bars) and are_renumbered(plain.levels, found)
+    }
+  }
+
+  prove if sweep(axes, points, widths, Options { ..options, bars: Bars {} }) returns plain {
+    are_renumbered(
+      plain.levels,
+      climb_through(axes, points, widths, options.detail, options.max_steps),
+    )
+  } by {
+    no_bars_only_renumber(
+      sweep(axes, points, widths, Options { ..options, bars: Bars {} }).levels,
+      climb_through(axes, points, widths, options.detail, options.max_steps),
+    )
+  }
+}
+
+spec fn are_renumbered(levels: [Grouping], found: [Grouping]) -> Bool {
+  levels.size == found.size
+    and every index, level in levels { history.is_renumbering(level, found[index]) }
+}
+
+proof fn no_bars_only_renumber(levels: [Grouping], found: [Grouping]) {
+  require are_findings(found), are_sifted_from(levels, found, Bars {})
+
+  claim are_renumbered(levels, found)
+
+  prove every index, level in levels { history.is_renumbering(level, found[index]) } by {
+    grouping.no_bars_change_nothing(level, found[index])
+  }
+}
+
+// New bars give what they'd have given from the start. That's itself an answer from the start, so
+// this covers any number of tries.
+pub proof fn new_bars_match(
+  axes: [Axis],
+  points: [Point],
+  width: F64,
+  options: Options,
+  bars: Bars,
+) {
+  claim if find_peaks(axes, points, width, options) returns finished {
+    if find_peaks(axes, points, width, Options { ..options, bars }) returns fresh {
+      identical(finished.with_bars(bars), fresh)
+    }
+  }
+}
+
+pub proof fn new_bars_match_in_a_sweep(
+  axes: [Axis],
+  points: [Point],
+  widths: [F64],
+  options: Options,
+  bars: Bars,
+) {
+  claim if sweep(axes, points, widths, options) returns finished {
+    if sweep(axes, points, widths, Options { ..options, bars }) returns fresh {
+      identical(finished.with_bars(bars), fresh)
+    }
+  }
+}
 
 // What `history.follow` needs of the last level and the next.
 proof fn level_can_follow(levels: [Grouping], next: Grouping, found: [Grouping], bars: Bars) {

@@ -19,6 +19,18 @@ pub fn check_bars(bars: Bars) fails Problem {
 // Returns what these bars would have given in place of the old ones, without climbing again. Each
 // peak's id is its index, even if this was a level of a sweep.
 pub fn Grouping.with_bars(self, bars: Bars) -> Grouping fails Problem {
+  claim if not bars.are_in_range() { fails :bad_least_weight(_) or fails :bad_least_share(_) }
+  claim every found: Grouping {
+    every old_bars: Bars {
+      if bars.are_in_range()
+          and @is_sifted_from(found, old_bars)
+          and found.is_unsifted()
+          and found.places_all_once() {
+        succeeds and identical(result, sift(found, bars))
+      }
+    }
+  }
+
   check_bars(bars)
   sift(restore(self), bars)
 }
@@ -167,6 +179,8 @@ fn greatest_density(peaks: [Peak]) -> F64 {
 }
 
 // The claims use these terms, which are never compiled.
+
+pub spec fn Bars.are_in_range(self) -> Bool { @least_weight >= 0 and 0.0 <= @least_share <= 1.0 }
 
 // No bars have been applied to it, and its weights can be added up in any order.
 pub spec fn Grouping.is_unsifted(self) -> Bool {

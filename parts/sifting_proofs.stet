@@ -263,3 +263,20 @@ proof fn sift_one_more(peaks: [Peak], bars: Bars, greatest: F64, rank: Int) {
     0 <= missed.sum(peak => peak.weight) <= peaks.sum(peak => peak.weight) - peaks[rank].weight
   }
 }
+
+// With no bars, nothing is slight.
+pub proof fn no_bars_change_nothing(sifted: Grouping, found: Grouping) {
+  require sifted.is_sifted_from(found, Bars {}), found.is_unsifted()
+
+  claim identical(sifted, Grouping { ..found, peaks: sifted.peaks })
+    and are_real(sifted.peaks, found.peaks)
+
+  greatest = greatest_density(found.peaks)
+  filter_none(found.peaks, peak => misses(peak, Bars {}, greatest))
+  filter_all(found.peaks, peak => not misses(peak, Bars {}, greatest))
+  permutation_sorted(sifted.unsettled, found.unsettled, (a, b) => a < b)
+  prove missing(found.peaks, Bars {}, greatest).size == 0
+  prove sifted.slight_peaks.size == 0
+  prove found.slight_peaks.size == 0
+  prove identical(sifted.slight_peaks, found.slight_peaks)
+}
