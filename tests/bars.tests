@@ -1,8 +1,9 @@
 import meanshift {
   Axis, Bars, Detail, Grouping, Life, Options, Peak, Point, Problem, Sweep, find_peaks, sweep,
+  widths_between,
 }
 import random
-import ./samples { clumps, line, members, spots, weighted }
+import ./samples { clumps, line, members, plane, spots, weighted }
 
 fn barred(least_weight: Int = 0, least_share: F64 = 0.0) -> Options {
   Options { bars: Bars { least_weight, least_share } }
@@ -271,6 +272,7 @@ test "bars don't change a sweep's climbs, and only real peaks have lives" (
   found = sweep(field, points, some_widths, options)
   swept = sweep(field, points, some_widths, Options { ..options, bars })
   for index, level in swept.levels { expect_sifted(level, found.levels[index], bars, points) }
+  expect swept.levels[0] == find_peaks(field, points, some_widths[0], Options { ..options, bars })
   expect_plain_lives(swept)
   expect swept.suggested().peaks.is_empty() == counts(swept).all(count => count == 0)
 }
@@ -290,4 +292,29 @@ test "new bars give what they'd have given from the start" (
     swept = swept.with_bars(bars)
     expect swept == sweep(field, points, some_widths, Options { ..options, bars })
   }
+}
+
+test "the bars leave the twelve stops and the one rush of README.md's noisy data" {
+  set_time_limit(120s)
+  var rng = random.new(1)
+  fixes = List.filled_by(1200, index => {
+    if index >= 1080 {
+      return Point { position: [rng.float() * 5000.0, rng.float() * 5000.0] }
+    }
+
+    stop = F64(index % 12) * 400.0
+    Point { position: [stop + rng.normal() * 15.0, 2500.0 + rng.normal() * 15.0] }
+  })
+
+  swept = sweep(plane, fixes, widths_between(10.0, 160.0, 9))
+  expect swept.suggested().peaks.size == 132 and swept.suggested().width == 10.0
+  tried = swept.with_bars(Bars { least_weight: 10 })
+  expect tried.suggested().peaks.size == 12 and tried.suggested().width.is_near(40.0, 1e-9)
+
+  calls = weighted(List.filled_by(1440, minute => {
+    (F64(minute), rng.below(11) + if 480 <= minute < 510 { 50 } else { 0 })
+  }))
+
+  day = find_peaks([Axis.wrapping(0.0, 1440.0)], calls, 10.0, barred(least_share: 0.25))
+  expect day.peaks.map(peak => peak.position[0].round()) == [494.0] and day.slight_peaks.size == 27
 }
