@@ -47,7 +47,6 @@ pub fn sift(take found: Grouping, bars: Bars) -> Grouping fails Problem {
   var peaks = List<Peak>(), slight_peaks = List<SlightPeak>()
   var unsettled = take found.unsettled, unsettled_weight = found.unsettled_weight
   for rank, peak in take found.peaks {
-    invariant every index, real in peaks { real.id == index }
     invariant if before.is_unsifted() {
       are_real(peaks, clearing(before.peaks[..rank], bars, greatest))
         and are_slight(slight_peaks, missing(before.peaks[..rank], bars, greatest))
@@ -239,4 +238,5 @@ spec fn is_slight_for(slight: SlightPeak, peak: Peak) -> Bool {
 
 spec fn members_of(peaks: [Peak]) -> [Size] { peaks.flat_map(peak => peak.members) }
 
+// A point may repeat here. It's `places_each_once` that rules that out.
 spec fn is_rising(points: [Size]) -> Bool { points.sorted((a, b) => a < b) }

@@ -37,15 +37,8 @@ proof fn mentions_are_kept(sifted: Grouping, found: Grouping, bars: Bars, index:
     found.unsettled + members_of(missed),
     member => member == index,
   )
-  prove mentions(sifted.unsettled, index)
-    == mentions(found.unsettled, index) + mentions(members_of(missed), index)
   prove sifted.peaks.sum(peak => mentions(peak.members, index))
     == cleared.sum(peak => mentions(peak.members, index))
-  filter_sum(
-    found.peaks,
-    peak => misses(peak, bars, greatest),
-    peak => mentions(peak.members, index),
-  )
 }
 
 proof fn mentions_add_up(peaks: [Peak], index: Int) {
@@ -73,7 +66,6 @@ pub proof fn sifting_keeps_weight(sifted: Grouping, found: Grouping, bars: Bars,
   weights_add_up(missed, points)
   prove weight_of(sifted.unsettled, points)
     == weight_of(found.unsettled + members_of(missed), points)
-  prove sifted.unsettled_weight == weight_of(sifted.unsettled, points)
   prove every peak in cleared { peak.weight == weight_of(peak.members, points) }
   prove sifted.peaks.sum(peak => peak.weight) == cleared.sum(peak => peak.weight)
   filter_sum(found.peaks, peak => misses(peak, bars, greatest), peak => peak.weight)
@@ -162,19 +154,6 @@ proof fn split_at(peaks: [Peak], bars: Bars, greatest: F64, rank: Int) {
 
   if rank < peaks.size {
     (head, tail) = (peaks[..rank], peaks[rank + 1..])
-    prove identical(peaks, head + [peaks[rank]] + tail)
-    prove identical(
-      missed,
-      missing(head, bars, greatest)
-        + missing([peaks[rank]], bars, greatest)
-        + missing(tail, bars, greatest),
-    )
-    prove identical(
-      cleared,
-      clearing(head, bars, greatest)
-        + clearing([peaks[rank]], bars, greatest)
-        + clearing(tail, bars, greatest),
-    )
     prove clearing(head, bars, greatest).size == rank - count
     prove every peak in missing(tail, bars, greatest) { peak.id > rank }
   }
@@ -205,16 +184,8 @@ proof fn unsettled_are_found(sifted: Grouping, found: Grouping, bars: Bars, is_s
     }
   } by {
     find_owner(found, point_count, point)
-    has_member(missed, point)
   }
 
-  filter_all(found.unsettled, point => point >= is_slight.size or not is_slight[point])
-  filter_none(moved, point => point >= is_slight.size or not is_slight[point])
-  permutation_filter(
-    sifted.unsettled,
-    found.unsettled + moved,
-    point => point >= is_slight.size or not is_slight[point],
-  )
   prove is_permutation(left, found.unsettled)
   prove is_rising(left)
   permutation_sorted(left, found.unsettled, (a, b) => a < b)
@@ -272,11 +243,5 @@ pub proof fn no_bars_change_nothing(sifted: Grouping, found: Grouping) {
     and are_real(sifted.peaks, found.peaks)
 
   greatest = greatest_density(found.peaks)
-  filter_none(found.peaks, peak => misses(peak, Bars {}, greatest))
-  filter_all(found.peaks, peak => not misses(peak, Bars {}, greatest))
-  permutation_sorted(sifted.unsettled, found.unsettled, (a, b) => a < b)
   prove missing(found.peaks, Bars {}, greatest).size == 0
-  prove sifted.slight_peaks.size == 0
-  prove found.slight_peaks.size == 0
-  prove identical(sifted.slight_peaks, found.slight_peaks)
 }
