@@ -1,7 +1,15 @@
 # Notes
 
 ## Open questions
-There are none.
+**May a greatest distance split a group in a sweep?** Its ticket leaves out every point that's too far
+from its peak, and doesn't name rule 5, that points which share a peak stay together. They clash when
+a peak moves so that only some members of an earlier peak are too far. Take points at 0, 1 and 4 that
+weigh 1, 1 and 4, and a greatest distance of 2.5. At width 0.75 the first two share a peak. At width 8
+the one peak is at 2.85, which is too far from the first alone.
+
+For now rule 5 wins, and the far point stays. So after a sweep's first width, a member can be further
+than the greatest distance. If that should never happen, rule 5 has to be narrowed, and lives need a
+rule for a peak that keeps only some of its members.
 
 ## Rules that must always hold
 1. Every point ends at exactly one peak or is listed once as unsettled. A slight peak's members are
@@ -10,14 +18,21 @@ There are none.
    points together weigh what went in.
 3. Values just either side of a wraparound count as close.
 4. A peak is a place where the density is highest locally, and its members are the points that climb
-   there. The grid never hides a neighbor.
+   there, apart from those that rule 9 leaves out. The grid never hides a neighbor.
 5. As the width grows, points that share a peak stay together, even if it's slight. A peak's range is
    exactly the tested widths at which it's among the peaks.
 6. The suggested width comes from the longest tested run with an unchanged peak count. A run with no
    peaks never wins, unless no width has a peak.
 7. Bars never change what's found. At every width, the peaks and slight peaks together are exactly
    the peaks found without bars, and a peak is slight just if it misses a bar.
-8. New bars on a finished answer give exactly what they'd have given from the start.
+8. New bars on a finished answer give exactly what they'd have given from the start, with the same
+   greatest distance.
+9. A point that ends further from its peak than the greatest distance is unsettled, and one exactly
+   that far stays. The only exception is for rule 5: a far point stays if it shared a peak at an
+   earlier width with a point that's near enough now. A peak with no members left isn't listed, even
+   as slight. Bars, lives and the suggestion go by the peaks that remain, and what they then weigh.
+10. The greatest distance never changes the climbing, so it never moves a peak or changes its density.
+    Points that are left out still pull, and in a sweep they move on with the peak that they reached.
 
 ## Other rules
 - Tops are one peak, at the densest of them, if they're less than half a width apart, or up to a
@@ -45,7 +60,10 @@ There are none.
 - A peak's share is its density divided by the greatest at its width, slight peaks included. That's
   compared with the bar as it stands, so 7 in 100 clears 0.07, but of two crowds whose densities
   differ only by rounding, just one clears a share of 1.
-- A bad bar is refused before any other bad input, and a bad least weight before a bad least share.
+- The greatest distance is compared, with no tolerance, with the distance to the position that's
+  reported for the peak. On a wrapping axis that's the chord too.
+- Bad input is refused in this order: the least weight, the least share, the greatest distance, and
+  then the rest.
 - New bars on one level of a sweep treat it as a single width, so its ids no longer name lives.
 - A run's length is its number of tested widths. The narrowest of equally long runs wins, and its
   middle width is suggested (the lower of two).
@@ -53,5 +71,7 @@ There are none.
   first if they tie.
 - A peak that turns slight in a sweep ends as unsettled, but climbs on. If its members clear the bars
   again without joining a living peak, that's a new life.
+- A peak whose members are all left out at the next width ends as unsettled, even if other points are
+  members of the peak that they reached. A peak that only such points form has a new life.
 - A peak that fails to settle in a sweep ends there. Its members try again at the next width, together
   and from where it last was, and a peak that only they form has a new id.
