@@ -3,7 +3,7 @@
 // A wrapping axis is bent into a circle, and takes two of a place's numbers. So it has no seam, and
 // neither the grid nor a distance needs a case for one.
 
-import math { tau }
+import math { pi, tau }
 import ./grid { Site }
 import ./grouping { Point }
 import ./problem { Problem }
@@ -45,6 +45,28 @@ pub fn Axis.is_valid(self) -> Bool {
 
 pub fn is_positive(x: F64) -> Bool { x.is_finite() and x > 0.0 }
 
+// The distance between two positions, in the axes' units. Places measure the same thing in widths,
+// but this uses the caller's own numbers, so that it rounds the same way at every width.
+pub fn distance(axes: [Axis], a: [F64], b: [F64]) -> F64 {
+  require a.size == axes.size, b.size == axes.size
+
+  // A plain sum of squares is exact for whole numbers, which a chain of `hypot` isn't.
+  var sum = 0.0
+  for index, axis in axes { sum += axis.gap(a[index], b[index]).powi(2) }
+  if F64.smallest_normal() <= sum <= F64.max_value() { return sum.sqrt() }
+
+  // The squares may have overflowed or underflowed.
+  var length = 0.0
+  for index, axis in axes { length = length.hypot(axis.gap(a[index], b[index])) }
+  length
+}
+
+// How many units apart two values are. It may be negative.
+fn Axis.gap(self, a: F64, b: F64) -> F64 {
+  if @cycle is some(cycle) { return cycle.chord(a, b) / @unit }
+  if (a - b).is_finite() { (a - b) / @unit } else { a / @unit - b / @unit }
+}
+
 fn Interval.length(self) -> F64 { @high - @low }
 
 // How far a value is past the wraparound. It's negative for one that's just short of it.
@@ -65,6 +87,11 @@ fn Interval.offset_of(self, value: F64) -> F64 {
 fn Interval.place_on(self, radius: F64, value: F64) -> (F64, F64) {
   angle = @offset_of(value) / @length() * tau
   (radius * angle.cos(), radius * angle.sin())
+}
+
+fn Interval.chord(self, a: F64, b: F64) -> F64 {
+  turns = @offset_of(a) / @length() - @offset_of(b) / @length()
+  (turns * pi).sin() * @length() / pi
 }
 
 fn Interval.value_at(self, angle: F64) -> F64 {
