@@ -11,6 +11,7 @@ import ./parts/parties
 import ./parts/problem
 import ./parts/runs
 import ./parts/space { Space }
+import ./parts/strays
 import ./parts/summits
 import ./parts/terrain { Terrain }
 
@@ -43,6 +44,9 @@ pub data Options {
   // A point that's still moving after this many steps is listed as unsettled.
   max_steps: StepLimit = 10_000,
   bars: Bars = Bars {},
+  // A point that ends further than this from its peak is listed as unsettled, though it still
+  // pulls. It's in the axes' units, and not in widths.
+  greatest_distance: F64? = none,
 }
 
 pub type Sweep {
@@ -100,27 +104,29 @@ pub fn find_peaks(
   claim if succeeds { identical(result.width, width) }
 
   claim if succeeds {
-    climbed = climb_once(axes, points, width, options.detail, options.max_steps)
-    climbed.is_unsifted()
-      and climbed.places_each_once(points.size)
-      and result.is_sifted_from(climbed, options.bars)
-      and identical(result, grouping.sift(climbed, options.bars))
+    found =
+      find_once(axes, points, width, options.detail, options.max_steps, options.greatest_distance)
+    found.is_unsifted()
+      and found.places_each_once(points.size)
+      and result.is_sifted_from(found, options.bars)
+      and identical(result, grouping.sift(found, options.bars))
   }
 
   claim if succeeds {
     result.is_ranked() and every index, peak in result.peaks { peak.id == index }
   }
 
-  claim if options.bars.are_in_range() and is_usable(width) and are_well_formed(axes, points) {
+  claim if options.are_in_range() and is_usable(width) and are_well_formed(axes, points) {
     if space.are_in_scale(axes, points, width) { succeeds } else { fails :out_of_scale(_) }
   } else {
     fails
   }
 
-  grouping.check_bars(options.bars)
+  check_options(options)
   check_width(width)
   check_points(axes, points)
-  found = climb_once(axes, points, width, options.detail, options.max_steps)
+  found =
+    find_once(axes, points, width, options.detail, options.max_steps, options.greatest_distance)
   spec unsifted = found
   sifted = grouping.sift(found, options.bars)
   proof grouping.sifting_keeps_places(sifted, unsifted, options.bars, points.size)
@@ -184,13 +190,29 @@ pub fn sweep(axes: [Axis], points: [Point], widths: [F64], options: Options = Op
 }
 
 // Returns what's found at one width, before any bars.
+fn find_once(
+  axes: [Axis],
+  points: [Point],
+  width: F64,
+  detail: Detail,
+  max_steps: StepLimit,
+  greatest_distance: F64?,
+) -> Grouping fails Problem {
+  proved require grouping.have_axes(points, axes.size), grouping.have_usable_weights(points)
+
+  (climbed, tie_order) = climb_once(axes, points, width, detail, max_steps)
+  limit = greatest_distance else return climbed
+  strays.leave_out(axes, points, climbed, tie_order, limit)
+}
+
+// Returns where the points climb at one width, however far that is, and the peaks' tie order.
 fn climb_once(
   axes: [Axis],
   points: [Point],
   width: F64,
   detail: Detail,
   max_steps: StepLimit,
-) -> Grouping fails Problem {
+) -> (Grouping, List<Size>) fails Problem {
   proved require grouping.have_axes(points, axes.size), grouping.have_usable_weights(points)
 
   party_of = List<Size>.filled_by(points.size, index => index)
@@ -238,7 +260,7 @@ fn climb_through(
       every peak in earlier.peaks { climbers.unite(peak.members) }
     }
 
-    level = regroup(axes, points, climbers.starts, climbers.party_of, width, detail, max_steps)
+    (level, _) = regroup(axes, points, climbers.starts, climbers.party_of, width, detail, max_steps)
     prove every earlier in levels {
       every peak in earlier.peaks { level.keeps_together(peak.members) }
     } by {
@@ -297,7 +319,8 @@ pub fn widths_between(first: F64, last: F64, count: Size) -> List<F64> fails Pro
   widths
 }
 
-// Climbs from each party's start, and puts each point where its party ended.
+// Climbs from each party's start, and puts each point where its party ended. Also returns the tie
+// order, which is the index of each peak's summit. That's what orders equally heavy peaks.
 fn regroup(
   axes: [Axis],
   points: [Point],
@@ -306,22 +329,25 @@ fn regroup(
   width: F64,
   detail: Detail,
   max_steps: StepLimit,
-) -> Grouping fails Problem {
+) -> (Grouping, List<Size>) fails Problem {
   proved require grouping.have_axes(points, axes.size), grouping.have_axes(starts, axes.size)
   proved require grouping.have_usable_weights(points)
   proved require party_of.size == points.size, every party in party_of { party < starts.size }
 
   claim if succeeds {
-    result.places_each_once(points.size)
-      and result.conserves_weight(points)
-      and result.is_ranked()
-      and result.is_unsifted()
-      and result.keeps_parties(party_of)
-      and identical(result.width, width)
+    level = result.0
+    level.places_each_once(points.size)
+      and level.conserves_weight(points)
+      and level.is_ranked()
+      and level.is_unsifted()
+      and level.keeps_parties(party_of)
+      and identical(level.width, width)
   }
 
   claim if succeeds {
-    every index, peak in result.peaks { peak.id == index and peak.position.size == axes.size }
+    result.1.size == result.0.peaks.size and every index, peak in result.0.peaks {
+      peak.id == index and peak.position.size == axes.size
+    }
   }
 
   claim if space.are_in_scale(axes, points, width) { succeeds } else { fails :out_of_scale(_) }
@@ -345,7 +371,16 @@ fn regroup(
     Summit { position: scaled.position_of(top.place), density: top.density }
   })
 
-  grouping.tally(points, width, found, reached)
+  level = grouping.tally(points, width, found, reached)
+  tie_order = level.peaks.filter_map(peak => reached[peak.members[0]])
+  (level, tie_order)
+}
+
+fn check_options(options: Options) fails Problem {
+  grouping.check_bars(options.bars)
+  if options.greatest_distance is some(distance) and not space.is_positive(distance) {
+    fail :bad_greatest_distance(distance)
+  }
 }
 
 fn check_widths(widths: [F64]) fails Problem {
@@ -374,6 +409,10 @@ fn check_points(axes: [Axis], points: [Point]) fails Problem {
 // The claims above use these terms, which are never compiled.
 
 spec fn is_usable(width: F64) -> Bool { 0.0 < width < F64.infinity() }
+
+spec fn Options.are_in_range(self) -> Bool {
+  @bars.are_in_range() and (if @greatest_distance is some(distance) { is_usable(distance) })
+}
 
 spec fn are_usable_and_rising(widths: [F64]) -> Bool {
   widths.size > 0

@@ -15,7 +15,7 @@ pub data Peak {
   position: List<F64>,
   // The weight around the peak, where a point counts in full at the peak and less further out.
   density: F64,
-  // The indexes of the points that ended here, in rising order.
+  // The indexes of the points that ended here and weren't left out, in rising order.
   members: List<Size>,
   // The total weight of the members.
   weight: Int,
@@ -35,7 +35,8 @@ pub data Grouping {
   width: F64,
   // The heaviest comes first.
   peaks: List<Peak>,
-  // The indexes of the points that reached no peak or a slight one, in rising order.
+  // The indexes of the points that reached no peak or a slight one, or were left out for being too
+  // far from theirs, in rising order.
   unsettled: List<Size>,
   unsettled_weight: Int,
   // The heaviest comes first.

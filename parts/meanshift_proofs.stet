@@ -11,11 +11,14 @@ pub proof fn bars_only_sift(axes: [Axis], points: [Point], width: F64, options: 
   }
 
   prove if find_peaks(axes, points, width, Options { ..options, bars: Bars {} }) returns plain {
-    identical(plain, climb_once(axes, points, width, options.detail, options.max_steps))
+    identical(
+      plain,
+      find_once(axes, points, width, options.detail, options.max_steps, options.greatest_distance),
+    )
   } by {
     grouping.no_bars_change_nothing(
       find_peaks(axes, points, width, Options { ..options, bars: Bars {} }),
-      climb_once(axes, points, width, options.detail, options.max_steps),
+      find_once(axes, points, width, options.detail, options.max_steps, options.greatest_distance),
     )
   }
 }

@@ -12,6 +12,7 @@ pub type Problem =
   | out_of_scale(Size)
   | bad_least_weight(Int)
   | bad_least_share(F64)
+  | bad_greatest_distance(F64)
 
 pub Problem is Shown {
   fn text(self) -> Text {
@@ -28,6 +29,8 @@ pub Problem is Shown {
       :out_of_scale(axis) => "axis {axis} is too large or too small to measure in widths"
       :bad_least_weight(weight) => "the least weight has to be 0 or more, which {weight} isn't"
       :bad_least_share(share) => "the least share has to be from 0 to 1, which {share} isn't"
+      :bad_greatest_distance(distance) =>
+        "the greatest distance has to be finite and above 0, which {distance} isn't"
     }
   }
 }

@@ -1,0 +1,98 @@
+import meanshift { Axis, Bars, Detail, Grouping, Options, Point, Problem, find_peaks }
+import ./samples { at, line, members, plane, spots, weighted }
+
+fn up_to(greatest_distance: F64) -> Options { Options { greatest_distance } }
+
+fn weights(grouping: Grouping) -> List<Int> { grouping.peaks.map(peak => peak.weight) }
+
+test "a far point is left out, and still pulls" {
+  points = weighted([(0.0, 10), (0.2, 10), (2.5, 1)])
+  tight = find_peaks(line, points, 1.5, up_to(2.0))
+  expect members(tight) == [[0, 1]] and weights(tight) == [20]
+  expect tight.unsettled == [2] and tight.unsettled_weight == 1 and tight.labels() == [0, 0, none]
+
+  loose = find_peaks(line, points, 1.5, up_to(3.0))
+  expect members(loose) == [[0, 1, 2]] and loose == find_peaks(line, points, 1.5)
+  for found in [tight, loose] {
+    expect spots(found) == [0.13] and found.peaks[0].density.round_to(2) == 20.16
+  }
+}
+
+test "order and bars go by the remaining weight, and new bars keep the greatest distance" {
+  points = weighted([(0.0, 5), (2.0, 2), (20.0, 6)])
+  found = find_peaks(line, points, 1.5, up_to(1.0))
+  expect spots(found) == [20.0, 0.36] and members(found) == [[2], [0]] and weights(found) == [6, 5]
+  expect found.unsettled == [1]
+
+  barred = find_peaks(line, points, 1.5, Options { ..up_to(1.0), bars: Bars { least_weight: 6 } })
+  expect spots(barred) == [20.0] and barred.slight_peaks.map(peak => peak.members) == [[0]]
+  expect barred.unsettled_weight == 7 and barred.with_bars(Bars {}) == found
+}
+
+test "a peak with no members left isn't listed" {
+  points = at([0.0, 1.0])
+  expect members(find_peaks(line, points, 1.0, up_to(0.6))) == [[0, 1]]
+  bars = Bars { least_weight: each(0, 5) }
+  empty = find_peaks(line, points, 1.0, Options { ..up_to(0.4), bars })
+  expect empty.peaks.is_empty() and empty.slight_peaks.is_empty() and empty.unsettled == [0, 1]
+}
+
+test "a peak with no members left doesn't set the share" {
+  points = weighted([(0.0, 50), (1.0, 50), (20.0, 1)])
+  options = Options { ..up_to(0.4), bars: Bars { least_share: 1.0 } }
+  expect members(find_peaks(line, points, 1.0, options)) == [[2]]
+}
+
+test "the greatest distance reaches across a wraparound" {
+  points = weighted([(23.75, 10), (0.25, 10), (2.0, 1)])
+  expect members(find_peaks([Axis.wrapping(0.0, 24.0)], points, 1.0, up_to(1.0))) == [[0, 1]]
+}
+
+test "the greatest distance is in the axes' units, and over all of them at once" {
+  points = [(0.0, 0.0, 100), (8.0, 0.0, 1), (0.0, 1.5, 1), (8.0, 0.8, 1)].map(((x, y, weight)) => {
+    Point { position: [x, y], weight }
+  })
+
+  options = Options { ..up_to(1.0), detail: each(Detail.all) }
+  expect members(find_peaks([Axis.straight(10.0), Axis.straight()], points, 2.0, options))
+    == [[0, 1]]
+}
+
+test "a point is measured from its own position, and not from its cell" {
+  points = weighted([(1.0, 100), (1.1, 1), (1.9, 1)])
+  options = Options { ..up_to(0.5), detail: each(Detail.all) }
+  expect members(find_peaks(line, points, 16.0, options)) == [[0, 1]]
+}
+
+test "a point that's exactly at the greatest distance stays, at any width" {
+  // The second point is weightless, so the peak is exactly at the first.
+  points = [Point { position: [0.0, 0.0] }, Point { position: [3.0, 4.0], weight: 0 }]
+  width = 2.0 + F64(each(0..50)) / 7.0
+  expect members(find_peaks(plane, points, width, up_to(5.0))) == [[0, 1]]
+  expect members(find_peaks(plane, points, width, up_to(5.0 - 1e-15))) == [[0]]
+}
+
+test "what's left out doesn't decide the order of equally heavy peaks" {
+  points = weighted([(0.0, 5), (20.0, 5), (each(2.0, 22.0), 1)])
+  expect members(find_peaks(line, points, 1.5, up_to(1.0)))
+    == members(find_peaks(line, points[..2], 1.5))
+}
+
+test "the largest total weight is kept exactly when a point is left out" {
+  found = find_peaks(line, weighted([(0.0, Int.max_value() - 1), (2.0, 1)]), 1.0, up_to(1.0))
+  expect weights(found) == [Int.max_value() - 1] and found.unsettled_weight == 1
+}
+
+test "a bad greatest distance is refused, even with no points" {
+  points = at([0.0, 1.0])[..each(0, 2)]
+  options = up_to(each(0.0, -1.0, F64.infinity(), F64.nan()))
+  expect find_peaks(line, points, 1.0, options) fails :bad_greatest_distance(_)
+}
+
+test "a bad greatest distance is refused after a bad bar, and before a bad width" {
+  options = Options { ..up_to(-1.0), bars: Bars { least_share: 2.0 } }
+  expect find_peaks(line, [], 0.0, options) fails :bad_least_share(_)
+  expect find_peaks(line, [], 0.0, up_to(-1.0)) fails :bad_greatest_distance(_)
+  expect "{Problem.bad_greatest_distance(-1.0)}"
+    == "the greatest distance has to be finite and above 0, which -1 isn't"
+}
