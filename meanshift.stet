@@ -140,6 +140,10 @@ pub fn find_peaks(
 // The first level is what `find_peaks` gives. After that, each peak climbs on from where it was and
 // brings its members, so groups never split. The members of a peak that became unsettled try again
 // together, from where it last was. A slight peak climbs on like any other, but has no life.
+//
+// A point that's left out for being too far moves on with its peak, and may be a member later.
+// Since groups never split, a far point stays if it shared an earlier peak with one that's near
+// enough.
 pub fn sweep(axes: [Axis], points: [Point], widths: [F64], options: Options = Options {}) -> Sweep
     fails Problem {
   claim if succeeds {
@@ -154,13 +158,15 @@ pub fn sweep(axes: [Axis], points: [Point], widths: [F64], options: Options = Op
   }
 
   claim if succeeds {
-    climbed = climb_through(axes, points, widths, options.detail, options.max_steps)
-    are_findings(climbed)
-      and are_sifted_from(result.levels, climbed, options.bars)
-      and identical(result, record(climbed, options.bars))
+    found = find_through(
+      axes, points, widths, options.detail, options.max_steps, options.greatest_distance,
+    )
+    are_findings(found)
+      and are_sifted_from(result.levels, found, options.bars)
+      and identical(result, record(found, options.bars))
   }
 
-  claim if options.bars.are_in_range()
+  claim if options.are_in_range()
       and are_usable_and_rising(widths)
       and are_well_formed(axes, points) {
     if every width in widths { space.are_in_scale(axes, points, width) } {
@@ -172,10 +178,11 @@ pub fn sweep(axes: [Axis], points: [Point], widths: [F64], options: Options = Op
     fails
   }
 
-  grouping.check_bars(options.bars)
+  check_options(options)
   check_widths(widths)
   check_points(axes, points)
-  found = climb_through(axes, points, widths, options.detail, options.max_steps)
+  found =
+    find_through(axes, points, widths, options.detail, options.max_steps, options.greatest_distance)
   spec unsifted = found
   swept = record(found, options.bars)
   prove every index, level in swept.levels {
@@ -220,18 +227,35 @@ fn climb_once(
 }
 
 // Returns what's found at each width, before any bars.
+fn find_through(
+  axes: [Axis],
+  points: [Point],
+  widths: [F64],
+  detail: Detail,
+  max_steps: StepLimit,
+  greatest_distance: F64?,
+) -> List<Grouping> fails Problem {
+  proved require are_usable_and_rising(widths)
+  proved require grouping.have_axes(points, axes.size), grouping.have_usable_weights(points)
+
+  (climbed, tie_orders) = climb_through(axes, points, widths, detail, max_steps)
+  limit = greatest_distance else return climbed
+  strays.leave_out_of_sweep(axes, points, climbed, tie_orders, limit)
+}
+
+// Returns where the points climb at each width, however far that is, and each level's tie order.
 fn climb_through(
   axes: [Axis],
   points: [Point],
   widths: [F64],
   detail: Detail,
   max_steps: StepLimit,
-) -> List<Grouping> fails Problem {
+) -> (List<Grouping>, List<List<Size>>) fails Problem {
   proved require are_usable_and_rising(widths)
   proved require grouping.have_axes(points, axes.size), grouping.have_usable_weights(points)
 
   claim if succeeds {
-    are_findings(result) and result.size == widths.size and every index, level in result {
+    are_findings(result.0) and result.0.size == widths.size and every index, level in result.0 {
       identical(level.width, widths[index])
         and level.places_each_once(points.size)
         and level.conserves_weight(points)
@@ -244,7 +268,7 @@ fn climb_through(
     fails :out_of_scale(_)
   }
 
-  var levels = List<Grouping>(), climbers = parties.alone(points)
+  var levels = List<Grouping>(), tie_orders = List<List<Size>>(), climbers = parties.alone(points)
   for index, width in widths {
     invariant levels.size == index
       and every done, level in levels { identical(level.width, widths[done]) }
@@ -260,7 +284,8 @@ fn climb_through(
       every peak in earlier.peaks { climbers.unite(peak.members) }
     }
 
-    (level, _) = regroup(axes, points, climbers.starts, climbers.party_of, width, detail, max_steps)
+    (level, tie_order) =
+      regroup(axes, points, climbers.starts, climbers.party_of, width, detail, max_steps)
     prove every earlier in levels {
       every peak in earlier.peaks { level.keeps_together(peak.members) }
     } by {
@@ -269,9 +294,10 @@ fn climb_through(
 
     climbers = climbers.after(level)
     levels.push(level)
+    tie_orders.push(tie_order)
   }
 
-  levels
+  (levels, tie_orders)
 }
 
 // Applies the bars to what was found at each width, and follows the peaks that clear them.

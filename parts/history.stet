@@ -10,8 +10,8 @@ pub type Fate =
   | survived
   // Its members joined the peak with this id.
   | merged_into(Size)
-  // It missed a bar, ran out of steps or was left on a level floor, so its members are unsettled
-  // there.
+  // Its members are unsettled there. It missed a bar, ran out of steps or was left on a level
+  // floor, or they were all too far from the peak that they reached.
   | unsettled
 
 // The tested widths at which a peak was found and cleared the bars, which are the first, the last

@@ -32,7 +32,9 @@ pub proof fn bars_only_sift_a_sweep(
 ) {
   claim if sweep(axes, points, widths, Options { ..options, bars: Bars {} }) returns plain {
     if sweep(axes, points, widths, options) returns barred {
-      found = climb_through(axes, points, widths, options.detail, options.max_steps)
+      found = find_through(
+        axes, points, widths, options.detail, options.max_steps, options.greatest_distance,
+      )
       are_sifted_from(barred.levels, found, options.bars) and are_renumbered(plain.levels, found)
     }
   }
@@ -40,12 +42,16 @@ pub proof fn bars_only_sift_a_sweep(
   prove if sweep(axes, points, widths, Options { ..options, bars: Bars {} }) returns plain {
     are_renumbered(
       plain.levels,
-      climb_through(axes, points, widths, options.detail, options.max_steps),
+      find_through(
+        axes, points, widths, options.detail, options.max_steps, options.greatest_distance,
+      ),
     )
   } by {
     no_bars_only_renumber(
       sweep(axes, points, widths, Options { ..options, bars: Bars {} }).levels,
-      climb_through(axes, points, widths, options.detail, options.max_steps),
+      find_through(
+        axes, points, widths, options.detail, options.max_steps, options.greatest_distance,
+      ),
     )
   }
 }

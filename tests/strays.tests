@@ -1,4 +1,4 @@
-import meanshift { Axis, Bars, Detail, Grouping, Options, Point, Problem, find_peaks }
+import meanshift { Axis, Bars, Detail, Grouping, Life, Options, Point, Problem, find_peaks, sweep }
 import ./samples { at, line, members, plane, spots, weighted }
 
 fn up_to(greatest_distance: F64) -> Options { Options { greatest_distance } }
@@ -87,6 +87,7 @@ test "a bad greatest distance is refused, even with no points" {
   points = at([0.0, 1.0])[..each(0, 2)]
   options = up_to(each(0.0, -1.0, F64.infinity(), F64.nan()))
   expect find_peaks(line, points, 1.0, options) fails :bad_greatest_distance(_)
+  expect sweep(line, points, [1.0, 2.0], options) fails :bad_greatest_distance(_)
 }
 
 test "a bad greatest distance is refused after a bad bar, and before a bad width" {
@@ -95,4 +96,55 @@ test "a bad greatest distance is refused after a bad bar, and before a bad width
   expect find_peaks(line, [], 0.0, up_to(-1.0)) fails :bad_greatest_distance(_)
   expect "{Problem.bad_greatest_distance(-1.0)}"
     == "the greatest distance has to be finite and above 0, which -1 isn't"
+}
+
+test "a peak whose members are left out ends as unsettled" {
+  swept = sweep(line, weighted([(0.0, 10), (3.0, 1)]), [0.5, 3.0, 4.0], up_to(1.0))
+  expect swept.levels.map(members) == [[[0], [1]], [[0]], [[0]]] and swept.suggested().width == 3.0
+  expect swept.lives == [
+    Life { first_width: 0.5, last_width: 4.0, fate: :survived },
+    Life { first_width: 0.5, last_width: 0.5, fate: :unsettled },
+  ]
+}
+
+test "a point that's left out moves on with its peak, and may be a member later" {
+  swept = sweep(line, weighted([(0.0, 4), (1.5, 2)]), [1.0, 8.0], up_to(1.1))
+  expect swept.levels.map(spots) == [[0.29], [0.5]] and swept.levels[0].unsettled == [1]
+  expect swept.levels.map(members) == [[[0]], [[0, 1]]]
+  expect swept.lives == [Life { first_width: 1.0, last_width: 8.0, fate: :survived }]
+}
+
+test "a peak with no members still climbs on, and its life begins when it has one" {
+  swept = sweep(line, weighted([(0.0, 1), (1.0, 1), (6.0, 1), (-4.0, 1)]), [1.0, 99.0], up_to(0.4))
+  expect members(swept.levels[0]).sorted() == [[2], [3]] and members(swept.levels[1]) == [[1]]
+  expect swept.lives.map(life => life.fate) == [:unsettled, :unsettled, :survived]
+}
+
+test "the peak with more remaining weight lives on in a merge" {
+  // The strays make the first peak the heavier, and are too far from it at both widths.
+  points = [(0.0, 0.0, 5), (0.0, 2.0, 1), (0.0, -2.0, 1), (3.5, 0.0, 6)].map(((x, y, weight)) => {
+    Point { position: [x, y], weight }
+  })
+
+  expect members(sweep(plane, points, [1.0, 99.0]).levels[0]) == [[0, 1, 2], [3]]
+  swept = sweep(plane, points, [1.0, 99.0], up_to(1.95))
+  expect swept.levels.map(members) == [[[3], [0]], [[0, 3]]]
+  expect swept.lives.map(life => life.fate) == [:survived, :merged_into(0)]
+}
+
+test "a far point stays if it shared an earlier peak with one that's near enough" {
+  points = weighted([(0.0, 1), (1.0, 1), (4.0, 4)])
+  swept = sweep(line, points, [0.75, 8.0], up_to(2.5))
+  expect swept.levels.map(members) == [[[2], [0, 1]], [[0, 1, 2]]]
+  expect spots(swept.levels[1]) == [2.86] and swept.lives[1].fate == :merged_into(0)
+
+  // It's left out if it never shared one, or if both of them are too far.
+  expect members(sweep(line, points, [0.1, 8.0], up_to(2.5)).levels[1]) == [[1, 2]]
+  expect members(sweep(line, points, [0.75, 8.0], up_to(1.5)).levels[1]) == [[2]]
+}
+
+test "points that shared a slight peak stay together too" {
+  points = weighted([(0.0, 1), (1.0, 1), (4.0, 4)])
+  options = Options { ..up_to(2.5), bars: Bars { least_weight: 3 } }
+  expect sweep(line, points, [0.75, 8.0], options).levels.map(members) == [[[2]], [[0, 1, 2]]]
 }
