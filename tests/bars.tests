@@ -3,7 +3,7 @@ import meanshift {
   widths_between,
 }
 import random
-import ./samples { clumps, line, members, plane, spots, weighted }
+import ./samples { field, line, members, noisy, plane, some_widths, spots, weighted }
 
 fn barred(least_weight: Int = 0, least_share: F64 = 0.0) -> Options {
   Options { bars: Bars { least_weight, least_share } }
@@ -189,19 +189,6 @@ test "new bars still work after a caller has edited the answer, unless it's too 
   expect found.with_bars(Bars { least_weight: Int.max_value() }) fails :too_heavy
 }
 
-const field: List<Axis> = [Axis.wrapping(0.0, 30.0), Axis.straight()]
-
-// Strays around the clumps give many peaks of equal weight, and a few weightless unsettled points.
-fn noisy(seed: u32) -> List<Point> {
-  var rng = random.new(seed), points = clumps(seed, 2, 15)
-  for _ in 0..10 {
-    points.push(Point { position: [rng.float() * 30.0, rng.float() * 30.0], weight: rng.below(4) })
-  }
-
-  rng.shuffle(edit points)
-  points
-}
-
 fn some_bars(n: u8) -> Bars {
   Bars { least_weight: n % 16, least_share: F64(n / 16 % 11) / 10.0 }
 }
@@ -233,8 +220,9 @@ fn expect_sifted(answer: Grouping, found: Grouping, bars: Bars, points: [Point])
 test "bars only sort what's found into peaks and slight peaks" (seed: u32, n: u8, detail: Detail) {
   points = noisy(seed)
   bars = some_bars(n)
-  answer = find_peaks(field, points, 0.7, Options { detail, bars })
-  expect_sifted(answer, find_peaks(field, points, 0.7, Options { detail }), bars, points)
+  options = Options { detail, greatest_distance: each(none, 1.5) }
+  answer = find_peaks(field, points, 0.7, Options { ..options, bars })
+  expect_sifted(answer, find_peaks(field, points, 0.7, options), bars, points)
   for index, peak in answer.peaks { expect peak.id == index }
 }
 
@@ -259,8 +247,6 @@ fn expect_plain_lives(swept: Sweep) {
   expect swept.lives == lives
 }
 
-const some_widths: List<F64> = [0.2, 0.4, 0.8, 1.6, 3.2, 6.4]
-
 test "bars don't change a sweep's climbs, and only real peaks have lives" (
   seed: u32,
   n: u8,
@@ -268,7 +254,7 @@ test "bars don't change a sweep's climbs, and only real peaks have lives" (
 ) {
   points = noisy(seed)
   bars = some_bars(n)
-  options = Options { detail, max_steps: each(8, 10_000) }
+  options = Options { detail, max_steps: each(8, 10_000), greatest_distance: each(none, 1.5) }
   found = sweep(field, points, some_widths, options)
   swept = sweep(field, points, some_widths, Options { ..options, bars })
   for index, level in swept.levels { expect_sifted(level, found.levels[index], bars, points) }
@@ -283,7 +269,7 @@ test "new bars give what they'd have given from the start" (
   detail: Detail,
 ) {
   points = noisy(seed)
-  options = Options { detail, max_steps: each(8, 10_000) }
+  options = Options { detail, max_steps: each(8, 10_000), greatest_distance: each(none, 1.5) }
   var found = find_peaks(field, points, 0.7, options)
   var swept = sweep(field, points, some_widths, options)
   for bars in tries.map(n => some_bars(n)) + [Bars {}] {

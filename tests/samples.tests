@@ -27,3 +27,18 @@ pub fn clumps(seed: u32, dimensions: Size, count: Size) -> List<Point> {
     Point { position: centers[index % 3].map(x => x + rng.normal()), weight: 1 + rng.below(5) }
   })
 }
+
+pub const field: List<Axis> = [Axis.wrapping(0.0, 30.0), Axis.straight()]
+
+// Strays around the clumps give many peaks of equal weight, and a few weightless unsettled points.
+pub fn noisy(seed: u32) -> List<Point> {
+  var rng = random.new(seed), points = clumps(seed, 2, 15)
+  for _ in 0..10 {
+    points.push(Point { position: [rng.float() * 30.0, rng.float() * 30.0], weight: rng.below(4) })
+  }
+
+  rng.shuffle(edit points)
+  points
+}
+
+pub const some_widths: List<F64> = [0.2, 0.4, 0.8, 1.6, 3.2, 6.4]

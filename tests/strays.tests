@@ -1,5 +1,6 @@
+import math { pi }
 import meanshift { Axis, Bars, Detail, Grouping, Life, Options, Point, Problem, find_peaks, sweep }
-import ./samples { at, line, members, plane, spots, weighted }
+import ./samples { at, field, line, members, noisy, plane, some_widths, spots, weighted }
 
 fn up_to(greatest_distance: F64) -> Options { Options { greatest_distance } }
 
@@ -147,4 +148,73 @@ test "points that shared a slight peak stay together too" {
   points = weighted([(0.0, 1), (1.0, 1), (4.0, 4)])
   options = Options { ..up_to(2.5), bars: Bars { least_weight: 3 } }
   expect sweep(line, points, [0.75, 8.0], options).levels.map(members) == [[[2]], [[0, 1, 2]]]
+}
+
+// The first axis of `field` is a circle that's 30 around.
+fn distance_in_field(a: [F64], b: [F64]) -> F64 {
+  (30.0 / pi * (pi * (a[0] - b[0]) / 30.0).sin()).hypot(a[1] - b[1])
+}
+
+// Checks a level against the one with no greatest distance, by the rules' own words.
+fn expect_left_out(
+  level: Grouping,
+  whole: Grouping,
+  earlier: [Grouping],
+  points: [Point],
+  limit: F64,
+) {
+  earlier_groups = earlier.flat_map(members)
+  remaining = whole.peaks.filter_map(peak => {
+    near = peak.members.filter(
+      point => distance_in_field(points[point].position, peak.position) <= limit
+    )
+    kept = peak.members.filter(point => {
+      near.has(point)
+        or earlier_groups.any(group => group.has(point) and group.any(other => near.has(other)))
+    })
+
+    if kept.is_empty() { return none }
+    (kept, kept.sum(point => points[point].weight), peak.position, peak.density)
+  })
+
+  expect level.width == whole.width and level.slight_peaks.is_empty()
+  expect level.peaks
+      .map(peak => (peak.members, peak.weight, peak.position, peak.density))
+      .sorted_by(peak => peak.0[0])
+    == remaining.sorted_by(peak => peak.0[0])
+  expect weights(level).reversed().is_sorted()
+  expect level.unsettled == List<Size>
+    .filled_by(points.size, index => index)
+    .filter(point => not remaining.any(peak => peak.0.has(point)))
+  expect level.unsettled_weight == level.unsettled.sum(point => points[point].weight)
+}
+
+test "a greatest distance only takes the far points out of the same peaks" (
+  seed: u32,
+  n: u8,
+  detail: Detail,
+) {
+  points = noisy(seed)
+  limit = 0.1 + F64(n % 64) / 10.0
+  options = Options { detail, max_steps: each(8, 10_000) }
+  limited = Options { ..options, greatest_distance: limit }
+  expect_left_out(
+    find_peaks(field, points, 1.6, limited),
+    find_peaks(field, points, 1.6, options),
+    [],
+    points,
+    limit,
+  )
+
+  whole = sweep(field, points, some_widths, options)
+  swept = sweep(field, points, some_widths, limited)
+  for index, level in swept.levels {
+    expect_left_out(level, whole.levels[index], swept.levels[..index], points, limit)
+  }
+}
+
+test "a greatest distance that no point is beyond changes nothing" (seed: u32, detail: Detail) {
+  points = noisy(seed)
+  expect sweep(field, points, some_widths, Options { ..up_to(100.0), detail })
+    == sweep(field, points, some_widths, Options { detail })
 }

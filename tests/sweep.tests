@@ -78,7 +78,7 @@ fn expect_true_lives(swept: Sweep) {
 test "groups never split, and each life agrees with the levels" (seed: u32, detail: Detail) {
   axes: List<Axis> = [Axis.wrapping(0.0, 10.0), Axis.straight()]
   points = clumps(seed, 2, 30)
-  options = Options { detail, max_steps: each(6, 10, 10_000) }
+  options = Options { detail, max_steps: each(6, 10, 10_000), greatest_distance: each(none, 1.5) }
   widths = widths_between(0.1, 8.0, 9)
   swept = sweep(axes, points, widths, options)
   expect swept.levels.map(level => level.width) == widths
