@@ -50,6 +50,15 @@ fn time_new_bars(axes: [Axis], count: Size) {
   })
 }
 
+// About one point in 3,000 is this far from the middle of its crowd.
+fn time_greatest_distance(axes: [Axis], count: Size) {
+  points = crowds(count, axes.size, 1.0)
+  options = Options { detail: :rough, greatest_distance: 4.0 }
+  time("{count} points, {axes.size} axes, rough, 20 widths, greatest distance", points, () => {
+    meanshift.sweep(axes, points, meanshift.widths_between(0.25, 8.0, 20), options).suggested()
+  })
+}
+
 fn main() {
   plane = List.filled(2, Axis.straight())
   time_one_width(plane, 20_000, :exact)
@@ -61,4 +70,5 @@ fn main() {
   time_sweep(plane, 20_000, :exact)
   time_sweep(plane, 1_000_000, :rough)
   time_new_bars(plane, 1_000_000)
+  time_greatest_distance(plane, 1_000_000)
 }
