@@ -5,7 +5,7 @@ pub module
 must only panic explicitly
 
 import ./parts/grid
-import ./parts/grouping { Summit }
+import ./parts/grouping { Summit, never_split }
 import ./parts/history
 import ./parts/parties
 import ./parts/problem
@@ -207,6 +207,21 @@ fn find_once(
 ) -> Grouping fails Problem {
   proved require grouping.have_axes(points, axes.size), grouping.have_usable_weights(points)
 
+  claim if succeeds {
+    strays.is_tally_of(result, points) and identical(result.width, width)
+  }
+
+  claim if succeeds {
+    climbed = climb_once(axes, points, width, detail, max_steps).0
+    if greatest_distance is some(limit) {
+      strays.is_left_from(result, climbed, [], axes, points, limit)
+    } else {
+      identical(result, climbed)
+    }
+  }
+
+  claim if space.are_in_scale(axes, points, width) { succeeds } else { fails :out_of_scale(_) }
+
   (climbed, tie_order) = climb_once(axes, points, width, detail, max_steps)
   limit = greatest_distance else return climbed
   strays.leave_out(axes, points, climbed, tie_order, limit)
@@ -238,6 +253,29 @@ fn find_through(
   proved require are_usable_and_rising(widths)
   proved require grouping.have_axes(points, axes.size), grouping.have_usable_weights(points)
 
+  claim if succeeds {
+    are_findings(result) and result.size == widths.size and every index, level in result {
+      identical(level.width, widths[index])
+        and level.places_each_once(points.size)
+        and level.conserves_weight(points)
+    }
+  }
+
+  claim if succeeds {
+    climbed = climb_through(axes, points, widths, detail, max_steps).0
+    if greatest_distance is some(limit) {
+      strays.are_left_from(result, climbed, axes, points, limit)
+    } else {
+      identical(result, climbed)
+    }
+  }
+
+  claim if every width in widths { space.are_in_scale(axes, points, width) } {
+    succeeds
+  } else {
+    fails :out_of_scale(_)
+  }
+
   (climbed, tie_orders) = climb_through(axes, points, widths, detail, max_steps)
   limit = greatest_distance else return climbed
   strays.leave_out_of_sweep(axes, points, climbed, tie_orders, limit)
@@ -262,6 +300,7 @@ fn climb_through(
     }
   }
 
+  claim if succeeds { strays.are_climbed(result.0, result.1, axes, points) }
   claim if every width in widths { space.are_in_scale(axes, points, width) } {
     succeeds
   } else {
@@ -277,6 +316,7 @@ fn climb_through(
     }
 
     invariant every level in levels { level.is_unsifted() }
+    invariant strays.are_climbed(levels, tie_orders, axes, points)
     invariant every done in 0..index { space.are_in_scale(axes, points, widths[done]) }
     invariant climbers.are_in_range() and grouping.have_axes(climbers.starts, axes.size)
     invariant climbers.party_of.size == points.size and never_split(levels)
@@ -454,15 +494,6 @@ spec fn are_well_formed(axes: [Axis], points: [Point]) -> Bool {
         and every x in point.position { x.is_finite() }
     })
     and grouping.total_weight(points) <= Int.max_value()
-}
-
-// The members of a peak are together at every later level.
-spec fn never_split(levels: [Grouping]) -> Bool {
-  every index, later in levels {
-    every earlier in 0..index {
-      every peak in levels[earlier].peaks { later.keeps_together(peak.members) }
-    }
-  }
 }
 
 // These are what a sweep finds at each width, before any bars.

@@ -62,6 +62,7 @@ pub fn tally(points: [Point], width: F64, summits: [Summit], reached: [Size?]) -
 
   claim every index, peak in result.peaks { peak.id == index }
   claim every peak in result.peaks { are_all_who_reached(peak.members, reached) }
+  claim is_tallied_from(result, summits, reached)
 
   var peaks = summits.map(summit => {
     Peak { id: 0, position: summit.position, density: summit.density, members: [], weight: 0 }
@@ -80,6 +81,13 @@ pub fn tally(points: [Point], width: F64, summits: [Summit], reached: [Size?]) -
         peak.members.has(point) == (point < index and reached[point] == summit)
       }
     }
+
+    invariant every point: Size {
+      unsettled.has(point) == (point < index and reached[point] is none)
+    }
+
+    invariant peaks.size == summits.size
+      and every summit, peak in peaks { peak.is_at(summits[summit]) }
 
     if reached[index] is some(summit) {
       peaks[summit].members.push(index)
@@ -135,6 +143,15 @@ pub spec fn Grouping.is_label_of(self, point: Size, label: Size?) -> Bool {
     and every index, peak in @peaks { (label == index) == peak.members.has(point) }
 }
 
+// The members of a peak are together at every later level.
+pub spec fn never_split(levels: [Grouping]) -> Bool {
+  every index, later in levels {
+    every earlier in 0..index {
+      every peak in levels[earlier].peaks { later.keeps_together(peak.members) }
+    }
+  }
+}
+
 // These points are all in one peak, or are all unsettled.
 pub spec fn Grouping.keeps_together(self, members: [Size]) -> Bool {
   are_among(members, @unsettled) or any peak in @peaks { are_among(members, peak.members) }
@@ -160,6 +177,24 @@ pub spec fn are_all_who_reached(members: [Size], reached: [Size?]) -> Bool {
     member < reached.size
       and every other, summit in reached { members.has(other) == (summit == reached[member]) }
   }
+}
+
+// Each peak is a summit with all the points that reached it, and the unsettled reached none.
+pub spec fn is_tallied_from(level: Grouping, summits: [Summit], reached: [Size?]) -> Bool {
+  (every point: Size {
+    level.unsettled.has(point) == (point < reached.size and reached[point] is none)
+  })
+    and every peak in level.peaks {
+      any index in 0..summits.size {
+        peak.is_at(summits[index]) and every point: Size {
+          peak.members.has(point) == (point < reached.size and reached[point] == index)
+        }
+      }
+    }
+}
+
+spec fn Peak.is_at(self, summit: Summit) -> Bool {
+  identical(@position, summit.position) and identical(@density, summit.density)
 }
 
 // Every peak has a member, and none is heavier than one before it.
