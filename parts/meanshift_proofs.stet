@@ -139,3 +139,118 @@ proof fn sifted_levels_keep_rules(levels: [Grouping], found: List<Grouping>, bar
     grouping.sifting_keeps_together(later, found[index], bars, peak.members)
   }
 }
+
+// A greatest distance only takes the far points out of the peaks that are found without it, and
+// never moves a peak or changes its density. `bars_only_sift` says what bars then do.
+pub proof fn distance_only_leaves_out(
+  axes: [Axis],
+  points: [Point],
+  width: F64,
+  options: Options,
+  limit: F64,
+) {
+  require identical(options.bars, Bars {}), options.greatest_distance is none
+
+  spec limited = Options { ..options, greatest_distance: limit }
+
+  claim if find_peaks(axes, points, width, options) returns whole {
+    if find_peaks(axes, points, width, limited) returns left {
+      strays.is_left_from(left, whole, [], axes, points, limit)
+    }
+  }
+
+  prove if find_peaks(axes, points, width, options) returns whole {
+    identical(whole, find_once(axes, points, width, options.detail, options.max_steps, none))
+  } by {
+    grouping.no_bars_change_nothing(
+      find_peaks(axes, points, width, options),
+      find_once(axes, points, width, options.detail, options.max_steps, none),
+    )
+  }
+
+  prove if find_peaks(axes, points, width, limited) returns left {
+    identical(left, find_once(axes, points, width, options.detail, options.max_steps, limit))
+  } by {
+    grouping.no_bars_change_nothing(
+      find_peaks(axes, points, width, limited),
+      find_once(axes, points, width, options.detail, options.max_steps, limit),
+    )
+  }
+}
+
+// The same holds at each width of a sweep, where a far point may stay with an earlier companion.
+pub proof fn distance_only_leaves_out_of_a_sweep(
+  axes: [Axis],
+  points: [Point],
+  widths: [F64],
+  options: Options,
+  limit: F64,
+) {
+  require identical(options.bars, Bars {}), options.greatest_distance is none
+
+  spec limited = Options { ..options, greatest_distance: limit }
+
+  claim if sweep(axes, points, widths, options) returns whole {
+    if sweep(axes, points, widths, limited) returns left {
+      strays.are_left_from(left.levels, whole.levels, axes, points, limit)
+    }
+  }
+
+  prove if sweep(axes, points, widths, options) returns whole {
+    if sweep(axes, points, widths, limited) returns left {
+      strays.are_left_from(left.levels, whole.levels, axes, points, limit)
+    }
+  } by {
+    if sweep(axes, points, widths, limited) returns left {
+      ids_dont_matter(
+        left.levels,
+        sweep(axes, points, widths, options).levels,
+        find_through(axes, points, widths, options.detail, options.max_steps, limit),
+        find_through(axes, points, widths, options.detail, options.max_steps, none),
+        axes,
+        points,
+        limit,
+      )
+    }
+  }
+}
+
+proof fn ids_dont_matter(
+  left: [Grouping],
+  whole: [Grouping],
+  found_left: [Grouping],
+  found_whole: [Grouping],
+  axes: [Axis],
+  points: [Point],
+  limit: F64,
+) {
+  require are_findings(found_left), are_sifted_from(left, found_left, Bars {})
+  require are_findings(found_whole), are_sifted_from(whole, found_whole, Bars {})
+  require strays.are_left_from(found_left, found_whole, axes, points, limit)
+
+  claim strays.are_left_from(left, whole, axes, points, limit)
+
+  no_bars_only_renumber(left, found_left)
+  no_bars_only_renumber(whole, found_whole)
+}
+
+// At a single width, no peak has a member that's too far from it, whatever the bars are.
+pub proof fn no_member_is_far(axes: [Axis], points: [Point], width: F64, options: Options) {
+  claim if find_peaks(axes, points, width, options) returns found {
+    if options.greatest_distance is some(limit) {
+      every peak in found.peaks {
+        every member in peak.members { strays.is_near(member, peak, axes, points, limit) }
+      }
+    }
+  }
+
+  if find_peaks(axes, points, width, options) returns barred
+      and options.greatest_distance is some(limit) {
+    found = find_once(axes, points, width, options.detail, options.max_steps, limit)
+    climbed = climb_once(axes, points, width, options.detail, options.max_steps).0
+    strays.members_are_near(found, climbed, axes, points, limit)
+    prove every peak in barred.peaks {
+      any source in found.peaks { identical(peak, Peak { ..source, id: peak.id }) }
+    }
+  }
+}

@@ -52,7 +52,11 @@ pub fn distance(axes: [Axis], a: [F64], b: [F64]) -> F64 {
 
   // A plain sum of squares is exact for whole numbers, which a chain of `hypot` isn't.
   var sum = 0.0
-  for index, axis in axes { sum += axis.gap(a[index], b[index]).powi(2) }
+  for index, axis in axes {
+    gap = axis.gap(a[index], b[index])
+    sum += gap * gap
+  }
+
   if F64.smallest_normal() <= sum <= F64.max_value() { return sum.sqrt() }
 
   // The squares may have overflowed or underflowed.

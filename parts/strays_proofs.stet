@@ -212,3 +212,17 @@ proof fn marked_groups_stay(
 
   prove every point in whole.peaks[index].members { point < labels.size and labels[point] == index }
 }
+
+pub proof fn members_are_near(
+  level: Grouping,
+  whole: Grouping,
+  axes: [Axis],
+  points: [Point],
+  limit: F64,
+) {
+  require is_left_from(level, whole, [], axes, points, limit)
+
+  claim every peak in level.peaks {
+    every member in peak.members { is_near(member, peak, axes, points, limit) }
+  }
+}
