@@ -3,7 +3,7 @@ import meanshift {
   widths_between,
 }
 import random
-import ./samples { field, line, members, noisy, plane, some_widths, spots, weighted }
+import ./samples { field, line, members, noisy, plane, some_widths, spots, twelve_stops, weighted }
 
 fn barred(least_weight: Int = 0, least_share: F64 = 0.0) -> Options {
   Options { bars: Bars { least_weight, least_share } }
@@ -283,15 +283,7 @@ test "new bars give what they'd have given from the start" (
 test "the bars leave the twelve stops and the one rush of README.md's noisy data" {
   set_time_limit(120s)
   var rng = random.new(1)
-  fixes = List.filled_by(1200, index => {
-    if index >= 1080 {
-      return Point { position: [rng.float() * 5000.0, rng.float() * 5000.0] }
-    }
-
-    stop = F64(index % 12) * 400.0
-    Point { position: [stop + rng.normal() * 15.0, 2500.0 + rng.normal() * 15.0] }
-  })
-
+  fixes = twelve_stops(edit rng)
   swept = sweep(plane, fixes, widths_between(10.0, 160.0, 9))
   expect swept.suggested().peaks.size == 132 and swept.suggested().width == 10.0
   tried = swept.with_bars(Bars { least_weight: 10 })

@@ -1,6 +1,9 @@
 import math { pi }
 import meanshift { Axis, Bars, Detail, Grouping, Life, Options, Point, Problem, find_peaks, sweep }
-import ./samples { at, field, line, members, noisy, plane, some_widths, spots, weighted }
+import random
+import ./samples {
+  at, field, line, members, noisy, plane, some_widths, spots, twelve_stops, weighted,
+}
 
 fn up_to(greatest_distance: F64) -> Options { Options { greatest_distance } }
 
@@ -217,4 +220,27 @@ test "a greatest distance that no point is beyond changes nothing" (seed: u32, d
   points = noisy(seed)
   expect sweep(field, points, some_widths, Options { ..up_to(100.0), detail })
     == sweep(field, points, some_widths, Options { detail })
+}
+
+test "the strays of README.md's road are left out" {
+  fixes = at([-10.0, 0.0, 10.0, 110.0, 130.0, 990.0, 995.0, 1005.0, 1010.0])
+  expect weights(find_peaks(line, fixes, 60.0)) == [5, 4]
+  found = find_peaks(line, fixes, 60.0, up_to(75.0))
+  expect weights(found) == [4, 3] and found.unsettled == [3, 4]
+}
+
+test "twelve stops keep every true fix, and lose their far strays" {
+  var rng = random.new(1)
+  fixes = twelve_stops(edit rng)
+  options = Options { ..up_to(60.0), bars: Bars { least_weight: 10 } }
+  swept = sweep(plane, fixes, [15.0, 30.0, 60.0, 120.0], options)
+  for found in swept.levels + [find_peaks(plane, fixes, 60.0, options)] {
+    expect found.peaks.size == 12 and found.unsettled.all(fix => fix >= 1080)
+    for peak in found.peaks {
+      for member in peak.members {
+        fix = fixes[member].position
+        expect (fix[0] - peak.position[0]).hypot(fix[1] - peak.position[1]) <= 60.0
+      }
+    }
+  }
 }
