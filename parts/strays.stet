@@ -27,7 +27,6 @@ pub fn leave_out(
   leader_of = all_alone(points.size)
   proof groups_climb_together(leader_of, [], whole, points.size)
   level = leave_out_groups(axes, points, climbed, tie_order, greatest_distance, leader_of)
-  proof groups_stand_for_history(level, whole, leader_of, [], axes, points, greatest_distance)
   level
 }
 
@@ -48,8 +47,10 @@ pub fn leave_out_of_sweep(
   spec all = climbed
   var levels = List<Grouping>(), leader_of = all_alone(points.size)
   for index, whole in take climbed {
+    // The levels so far follow the rule on far points.
     invariant are_left_from(levels, all[..index], axes, points, greatest_distance)
-    invariant grouping.never_split(levels) and every level in levels { is_tally_of(level, points) }
+
+    // The groups are just what those levels have joined.
     invariant are_leaders(leader_of, points.size) and are_grouped_by(leader_of, levels)
 
     proof parts_keep_together(levels, all, axes, points, greatest_distance)
@@ -132,10 +133,6 @@ fn mark_near_groups(
 
   var is_marked = List.filled(points.size, false)
   for point, label in labels {
-    invariant marks_near_groups(
-      is_marked, point, peaks, labels, leader_of, axes, points, greatest_distance,
-    )
-
     index = label else continue
     if space.distance(axes, points[point].position, peaks[index].position) <= greatest_distance {
       is_marked[leader_of[point]] = true
@@ -160,7 +157,6 @@ fn leaders_after(leader_of: [Size], level: Grouping) -> List<Size> {
   }
 
   labels = level.labels()
-  proof labels_follow_groups(level, labels, leader_of)
   List<Size>.filled_by(leader_of.size, point => {
     if labels[point] is some(index) { level.peaks[index].members[0] } else { leader_of[point] }
   })

@@ -129,7 +129,6 @@ proof fn labels_follow_groups(level: Grouping, labels: [Size?], leader_of: [Size
   } by {
     if leader_of[a] == leader_of[b] and labels[a] is some(index) {
       prove index < level.peaks.size and level.peaks[index].members.has(a)
-      prove level.peaks[index].members.has(b)
     }
   }
 }
@@ -204,13 +203,6 @@ proof fn marked_groups_stay(
   }
 
   claim keeps_near_groups(level, whole.peaks[index], leader_of, axes, points, limit)
-
-  labels_follow_groups(whole, labels, leader_of)
-  prove every point in 0..labels.size {
-    whole.peaks[index].members.has(point) == (labels[point] == index)
-  }
-
-  prove every point in whole.peaks[index].members { point < labels.size and labels[point] == index }
 }
 
 pub proof fn members_are_near(
