@@ -62,3 +62,61 @@ These are gaps that README.md or NOTES.md names, and that could hurt a user.
   a 24-hour clock, 8 never leaves anything out, even a point that's 12 hours from its peak.
 - **Level ground in three axes is slow.** Equal points on a 32 × 32 × 32 lattice took 126 s at width 2, and
   the same points with random weights took 23 s.
+
+## 2027-01-08, at 410010f
+The code hasn't changed since the review above, so its bugs stand. I looked where it didn't, again from
+a program that isn't committed. I tried:
+- About 21,000 sets of up to 1,000 real-valued points (crowds, lines, rings and even noise), on one to
+  three straight or wrapping axes, climbing again from each peak with a separate mean shift. No point
+  was unsettled. One set had a false peak, on a shoulder, much as in bug 2 above.
+- About 4,100 two-axis tables of counts, such as hour by weekday, with and without their empty bins,
+  and with the axes swapped. One differed, which is bug 3 below.
+- About 2,600 sweeps of histograms, against `find_peaks` at each width. Five lacked a peak, which led
+  to bug 1 below.
+- Times of sweeps through the widths where crowds merge, up to 64 axes, `max_steps` from 1 to a
+  million, smooth hills at each detail, and values that span up to 3e10 widths.
+
+### Bugs, worst first
+All are at exact detail, with default options.
+
+**1. A sweep can end a plateau's life while it's still a peak, so mirrored data gets another
+suggestion.** On a straight axis, points at 0, 1, …, 29 weigh 10 each, and one at -5 weighs 1,000.
+Sweep widths 1, 2, 4, 8 and 16.
+- Right: 2, 2, 2, 1 and 1 peaks, the plateau living to width 4, and width 2 suggested. At width 4 the
+  plateau is still a peak (density 90.81 at 14, with a dip to 90.16 at 7), and `find_peaks` gives it 22
+  of its 30 points. The sweep gives this answer for the mirror image, with the heavy point at 34.
+- Seen: 2, 2, 1, 1 and 1 peaks. The plateau's life ends at width 2, all of it joins the heavy point, and
+  width 8 is suggested, with one peak.
+- README.md only warns that a point near a border may change groups. Of 300 such layouts, 12 had the
+  wrong peak count at these widths, 46 at widths 1 and 10, and none with a ratio of √2 between widths.
+
+**2. A sweep can take minutes at widths that have only a few peaks left to move.** Take
+`crowds(20_000, 8, 1.0)` from bench/main.stet, which is the eight-axis row of README.md's table, and
+sweep widths 1, 2, 3, 4, 5, 6, 7 and 8.
+- Right: about 8 s. Width 1 alone takes 7 s, and from width 2 on, only five peaks climb. Widths 1 to 5
+  take 8 s, and so do those with 16 added, where the five merge into one.
+- Seen: 402 s. Widths 1, 2, 4 and 8 take 58 s. `find_peaks` at width 8, where every point does have to
+  climb, hadn't ended after 130 s.
+- A few even points far away slow a sweep too. Five such crowds in three axes, with 100,000 points,
+  took 120 s for 20 widths from 0.25 to 8. With 400 more points at (1000 + i/4, 0, 0), which take 0.1 s
+  alone and are out of the crowds' reach, they took 464 s.
+
+**3. A point of weight 0 can turn a floor into a peak, with no greatest distance.** Two axes each wrap
+from 0 to 12. Points at (0, 2), (1, 2), …, (11, 2) weigh 2, and those at (2, 4), (2, 5), (2, 6) and
+(2, 7) weigh 10. `find_peaks` at width 1 gives one peak, of weight 54, and 10 is unsettled. Now add a
+point of weight 0 at (6, 9), as a table's empty bins would.
+- Right: the same answer. README.md says that such points don't change how the others are grouped, and
+  its exceptions all need a greatest distance. The row is level ground that leads up to the hill.
+- Seen: a second peak at (5.88, 2), of weight 10, whose members include (6, 2) to (10, 2).
+
+### For the owner to decide
+- **`:rough` splits one smooth hill into several peaks, and a least share doesn't help.** README.md
+  only warns of a level background. On an axis that wraps from 0 to 1,440, let minute m weigh
+  1000 × exp(-((m - 600) / 60)² / 2), rounded. At width 3 with a least share of 0.5, `:exact` gives one
+  peak at 600, and `:rough` gives two, at 594 and 603, with about half the weight each.
+- **On a gentle slope, nearly everything runs out of steps,** as README.md warns, and nothing tells
+  that from a level floor. With minute m weighing 1000 + 500 × sin(2πm / 1440), at width 5, the day's
+  one peak is found, but 96% of the weight is unsettled.
+- **Nearly opposite values on a wrapping axis merge late.** README.md says that two equal points share a
+  peak within about 2 widths. On a 24-hour clock, 0:00 and 11:00 are still two peaks at width 8, and
+  0:00 and 12:00 are at width 15.
