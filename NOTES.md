@@ -1,15 +1,7 @@
 # Notes
 
 ## Open questions
-**May a greatest distance split a group in a sweep?** Its ticket leaves out every point that's too far
-from its peak, and doesn't name rule 5, that points which share a peak stay together. They clash when
-a peak moves so that only some members of an earlier peak are too far. Take points at 0, 1 and 4 that
-weigh 1, 1 and 4, and a greatest distance of 2.5. At width 0.75 the first two share a peak. At width 8
-the one peak is at 2.86, which is too far from the first alone.
-
-For now rule 5 wins, and the far point stays. So after a sweep's first width, a member can be further
-than the greatest distance. If that should never happen, rule 5 has to be narrowed, and lives need a
-rule for a peak that keeps only some of its members.
+There are none.
 
 ## Rules that must always hold
 1. Every point ends at exactly one peak or is listed once as unsettled. A slight peak's members are
