@@ -1,6 +1,7 @@
 // Points of weight 0 never change how the others are grouped.
 
-import meanshift { Axis, Bars, Options, Point, find_peaks }
+import meanshift { Axis, Bars, Detail, Grouping, Options, Point, find_peaks, sweep }
+import random
 import ./samples { at, line, members, weighted }
 
 const torus: List<Axis> = [Axis.wrapping(0.0, 12.0), Axis.wrapping(0.0, 12.0)]
@@ -39,4 +40,48 @@ test "a weightless point at 0 doesn't roughen a floor of timestamps" {
 
   expect members(find_peaks(line, points + weighted([(0.0, 0)]), 10.0))
     == members(find_peaks(line, points, 10.0))
+}
+
+// The peaks that have any of the first `count` points, with just those as members.
+fn among_first(count: Size, found: Grouping) -> List<(List<F64>, F64, List<Size>)> {
+  found.peaks
+    .map(peak => (peak.position, peak.density, peak.members.filter(member => member < count)))
+    .filter(peak => not peak.2.is_empty())
+}
+
+fn expect_no_change(axes: [Axis], points: [Point], weightless: [Point], options: Options) {
+  // With a greatest distance, the rule has an exception after a sweep's first width.
+  widths: List<F64> = if options.greatest_distance is none { [1.0, 1.5, 3.0] } else { [1.0] }
+  expect sweep(axes, points + weightless, widths, options).levels
+      .map(level => among_first(points.size, level))
+    == sweep(axes, points, widths, options).levels.map(level => among_first(points.size, level))
+}
+
+fn some_options(edit rng: random.Rng, detail: Detail) -> Options {
+  Options {
+    detail,
+    greatest_distance: if rng.below(2) == 0 { none } else { 0.2 + rng.float() * 5.0 },
+    bars: Bars { least_share: F64(rng.below(3)) / 2.0 },
+  }
+}
+
+test "empty bins change nothing in a table that has a level row" (seed: u32, detail: Detail) {
+  set_time_limit(120s)
+  var rng = random.new(seed)
+  (column, start, height) = (rng.below(12), 3 + rng.below(4), 1 + rng.below(20))
+  counts = List.filled_by(12, x => bin(x, 2, 2))
+    + List.filled_by(1 + rng.below(4), y => bin(column, start + y, height))
+  empty = with_empty_bins(counts)[counts.size..].filter(_ => rng.below(8) == 0)
+  expect_no_change(torus, counts, empty, some_options(edit rng, detail))
+}
+
+test "weightless points change nothing on a line of steps" (seed: u32, detail: Detail) {
+  set_time_limit(120s)
+  var rng = random.new(seed)
+  offset = if rng.below(4) == 0 { 1e15 } else { 0.0 }
+  counts =
+    List.filled_by(3, _ => List.filled(1 + rng.below(16), 1 + rng.below(3))).flat_map(run => run)
+  points = weighted(List.filled_by(counts.size, x => (offset + F64(x) * 0.75, counts[x])))
+  weightless = weighted(List.filled_by(8, _ => (offset + rng.float() * 40.0 - 3.0, 0)) + [(0.0, 0)])
+  expect_no_change(line, points, weightless, some_options(edit rng, detail))
 }
