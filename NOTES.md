@@ -25,6 +25,8 @@ There are none.
    as slight. Bars, lives and the suggestion go by the peaks that remain, and what they then weigh.
 10. The greatest distance never changes the climbing, so it never moves a peak or changes its density.
     Points that are left out still pull, and in a sweep they move on with the peak that they reached.
+11. Points of weight 0 never change how the other points are grouped. The only exception is that, in
+    a sweep with a greatest distance, a near one keeps the far points that it shared a peak with.
 
 ## Other rules
 - Tops are one peak, at the densest of them, if they're less than half a width apart, or up to a
@@ -40,8 +42,9 @@ There are none.
 - On a straight axis, a peak is never outside the range of the points.
 - Values far from 0, such as timestamps, group as they would near it. But if one axis's values span
   over about 1e12 widths, rounding can give false peaks among those that are furthest from 0.
-- A point of weight 0 with no weight in reach is unsettled. One that reaches a top that no other
-  point does makes a peak of weight 0, or joins it to the tops beside it.
+- A point of weight 0 with no weight in reach is unsettled. One that reaches a top that no point with
+  weight does joins the peak beside it, or else makes a peak of weight 0. That counts as a peak for
+  the suggestion.
 - A call fails with `out_of_scale` if a value is over 1e300 widths from 0, if a wrapping axis is over
   1e12 widths around or under 1e-300, or if a unit times the width overflows or underflows.
 - A point that comes to rest in a valley, on a saddle or on a level shoulder is nudged by 1/32 of a
@@ -49,9 +52,10 @@ There are none.
   and a very flat top is only located that closely.
 - Distance on a wrapping axis is the chord across its circle. That's within 3% of the way around for
   values up to an eighth of a turn apart, and 64% of it for opposite ones.
-- A peak's share is its density divided by the greatest at its width, slight peaks included. That's
-  compared with the bar as it stands, so 7 in 100 clears 0.07, but of two crowds whose densities
-  differ only by rounding, just one clears a share of 1.
+- A peak's share is its density divided by the greatest at its width. Slight peaks count toward
+  that, but peaks of weight 0 don't, because of rule 11. The share is compared with the bar as it
+  stands, so 7 in 100 clears 0.07, but of two crowds whose densities differ only by rounding, just
+  one clears a share of 1.
 - The greatest distance is compared, with no tolerance, with the distance to the position that's
   reported for the peak. On a wrapping axis that's the chord too.
 - Bad input is refused in this order: the least weight, the least share, the greatest distance, and

@@ -173,6 +173,9 @@ fn Site.absorb(edit self, other: Site) {
   claim @place.size == other.place.size
 
   if other.weight == 0.0 { return }
+
+  // Moving all the way from a weightless site's place would round, and so let it change the pool's.
+  if @weight == 0.0 { @place = other.place }
   @weight += other.weight
   share = other.weight / @weight
   for axis, edit x in @place { x += (other.place[axis] - x) * share }

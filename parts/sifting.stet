@@ -6,8 +6,8 @@ part of grouping
 pub data Bars {
   // A whole number from 0 up. This suits scattered strays, which weigh little.
   least_weight: Int = 0,
-  // A share, from 0 to 1, of the greatest density of any peak at the same width. This suits a
-  // steady background, whose bumps can be heavy but are never dense.
+  // A share, from 0 to 1, of the greatest density of any peak with weight at the same width. This
+  // suits a steady background, whose bumps can be heavy but are never dense.
   least_share: F64 = 0.0,
 }
 
@@ -165,13 +165,15 @@ fn Bars.are_missed_by(self, peak: Peak, greatest: F64) -> Bool {
   peak.weight < @least_weight or (@least_share > 0.0 and peak.density / greatest < @least_share)
 }
 
+// A peak of weight 0 doesn't count, or weightless points could make the other peaks slight.
 fn greatest_density(peaks: [Peak]) -> F64 {
-  claim every peak in peaks { not (peak.density > result) }
-  claim identical(result, 0.0) or any peak in peaks { identical(peak.density, result) }
+  claim every peak in peaks { peak.weight == 0 or not (peak.density > result) }
+  claim identical(result, 0.0)
+    or any peak in peaks { peak.weight != 0 and identical(peak.density, result) }
 
   var greatest = 0.0
   for peak in peaks {
-    if peak.density > greatest { greatest = peak.density }
+    if peak.weight != 0 and peak.density > greatest { greatest = peak.density }
   }
 
   greatest

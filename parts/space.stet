@@ -107,7 +107,7 @@ fn Interval.value_at(self, angle: F64) -> F64 {
 type Ruler = line(Line) | ring(Interval, Circle)
 
 // `scale` is the length of a width on the axis, `origin` is the value whose place is 0, and
-// `extent` covers the points.
+// `extent` covers the points that have weight.
 data Line { index: Size, scale: F64, origin: F64, extent: Interval }
 
 pub type Space {
@@ -156,6 +156,7 @@ fn extent_of(points: [Point], axis: Size) -> Interval {
 
   var extent = Interval { low: F64.infinity(), high: -F64.infinity() }
   for point in points {
+    if point.weight == 0 { continue }
     extent.low = min(extent.low, point.position[axis])
     extent.high = max(extent.high, point.position[axis])
   }

@@ -17,20 +17,55 @@ const join_distance = 0.5
 // The peaks, and the index of the one that each start reached.
 pub data Ascent { tops: List<Top>, reached: List<Size?> }
 
+// The distinct tops that climbs reached, and each climb's top.
+data Arrivals { tops: List<Top>, top_of: List<Size?> }
+
 pub fn ascend(terrain: Terrain, starts: [Site], max_steps: Int) -> Ascent {
   proved require grid.have_dimensions(starts, terrain.dimensions)
 
-  claim have_dimensions(result.tops, terrain.dimensions)
-  claim result.reached.size == starts.size and are_below(result.reached, result.tops.size)
+  claim result.fits(terrain, starts.size)
 
-  (rests, rest_of) = compact(parallel.map(starts, start => rest_from(terrain, start, max_steps)))
+  // The peaks are found without the weightless starts, which so have no way to change them.
+  weighted = arrive(terrain, starts, max_steps, true)
+  ascent = gather(terrain, weighted.tops, max_steps)
+  reached = weighted.top_of.map(top => ascent.reached[try top])
+  if starts.all(start => start.weight > 0.0) { return Ascent { tops: ascent.tops, reached } }
+  weightless = arrive(terrain, starts, max_steps, false)
+  all = attach(terrain, weightless.tops, weighted.tops, ascent, max_steps)
+  Ascent {
+    reached: List<Size?>.filled_by(starts.size, start => {
+      reached[start] else all.reached[try weightless.top_of[start]]
+    }),
+    tops: all.tops,
+  }
+}
+
+// Climbs from either the starts that have weight or those that don't.
+fn arrive(terrain: Terrain, starts: [Site], max_steps: Int, has_weight: Bool) -> Arrivals {
+  proved require grid.have_dimensions(starts, terrain.dimensions)
+
+  claim have_dimensions(result.tops, terrain.dimensions)
+  claim result.top_of.size == starts.size and are_below(result.top_of, result.tops.size)
+
+  (rests, rest_of) = compact(parallel.map(starts, start => {
+    if (start.weight > 0.0) == has_weight { rest_from(terrain, start, max_steps) } else { none }
+  }))
+
   pools = grid.pool(rests, terrain.dimensions, resting_cell)
   (tops, top_of) =
     compact(parallel.map(pools.sites, rest => terrain.top_from(rest.place, max_steps)))
+  Arrivals { tops, top_of: rest_of.map(rest => top_of[pools.pool_of[try rest]]) }
+}
+
+// Works out the peaks, and which of them each of the tops belongs to.
+fn gather(terrain: Terrain, tops: [Top], max_steps: Int) -> Ascent {
+  proved require have_dimensions(tops, terrain.dimensions)
+
+  claim result.fits(terrain, tops.size)
+
   (joined, joined_of) = join_close(terrain, tops)
   (peaks, peak_of) = sort_out_level_ground(terrain, joined, max_steps)
-  reached = rest_of.map(rest => peak_of[joined_of[try top_of[pools.pool_of[try rest]]]])
-  Ascent { tops: peaks, reached }
+  Ascent { tops: peaks, reached: joined_of.map(index => peak_of[index]) }
 }
 
 // Drops the peaks that are shelves, and joins those that share a plateau. In a sweep, the starts on
@@ -53,6 +88,65 @@ fn sort_out_level_ground(
   if survey.plateaus.is_empty() { return (kept, kept_of) }
   (joined, joined_of) = join_close(terrain, kept + survey.plateaus)
   (joined, kept_of.map(index => joined_of[try index]))
+}
+
+// Finds a peak for each top that weightless starts reached. `found` has the peak of each of the
+// `others`. The result has those peaks unchanged, and then any that only weightless starts reached.
+fn attach(terrain: Terrain, tops: [Top], others: [Top], found: Ascent, max_steps: Int) -> Ascent {
+  proved require have_dimensions(tops, terrain.dimensions)
+  proved require have_dimensions(others, terrain.dimensions), found.fits(terrain, others.size)
+
+  claim result.fits(terrain, tops.size)
+  claim result.tops.size >= found.tops.size
+    and every index, peak in found.tops { identical(result.tops[index], peak) }
+
+  nearby = grid_of(others, terrain.dimensions)
+  beside = parallel.map(tops, top => nearest_linked(terrain, top, others, nearby))
+  var reached = beside.map(other => found.reached[try other]), peaks = found.tops
+  (lone, lone_of) = compact(List<Top?>.filled_by(tops.size, index => {
+    if beside[index] is none { tops[index] } else { none }
+  }))
+
+  if lone.is_empty() { return Ascent { tops: peaks, reached } }
+
+  // Gathering these along with the peaks shows which of them share a plateau with one.
+  both = found.tops + lone
+  again = gather(terrain, both, max_steps)
+  var renumbered = List<Size?>.filled(again.tops.size, none)
+  for peak in 0..found.tops.size {
+    if again.reached[peak] is some(same) { renumbered[same] = peak }
+  }
+
+  for index, edit peak in reached {
+    same = again.reached[found.tops.size + (lone_of[index] else continue)] else continue
+    if renumbered[same] is none {
+      renumbered[same] = peaks.size
+      peaks.push(again.tops[same])
+    }
+
+    peak = renumbered[same]
+  }
+
+  Ascent { tops: peaks, reached }
+}
+
+// `nearby` is a grid of the others.
+fn nearest_linked(terrain: Terrain, top: Top, others: [Top], nearby: Grid) -> Size? {
+  proved require top.place.size == terrain.dimensions, have_dimensions(others, terrain.dimensions)
+  proved require nearby.columns.size == terrain.dimensions, nearby.weights.size == others.size
+
+  claim if result is some(other) { other < others.size }
+
+  var nearest: Size? = none, least_gap = F64.infinity()
+  for other in nearby.neighbors(top.place, shelves.stride) {
+    gap = distance(top.place, others[other].place)
+    if gap < least_gap and are_linked(terrain, top, others[other]) {
+      nearest = other
+      least_gap = gap
+    }
+  }
+
+  nearest
 }
 
 fn rest_from(terrain: Terrain, start: Site, max_steps: Int) -> Site? {
@@ -93,14 +187,12 @@ fn join_close(terrain: Terrain, tops: [Top]) -> (List<Top>, List<Size>) {
     panic("a UnionFind holds 2^32 tops, which would take hundreds of gigabytes")
   }
 
-  nearby = Grid.new(tops.map(top => Site { place: top.place, weight: 0.0 }), terrain.dimensions)
+  nearby = grid_of(tops, terrain.dimensions)
   var chains = graph.UnionFind.new()
   for index, top in tops {
     for other in nearby.neighbors(top.place, shelves.stride) {
       if other <= index or chains.find(index) == chains.find(other) { continue }
-      is_linked = distance(top.place, tops[other].place) < join_distance
-        or shelves.are_on_one_level(terrain, top, tops[other])
-      if is_linked { _ = chains.union(index, other) }
+      if are_linked(terrain, top, tops[other]) { _ = chains.union(index, other) }
     }
   }
 
@@ -121,4 +213,25 @@ fn join_close(terrain: Terrain, tops: [Top]) -> (List<Top>, List<Size>) {
   }
 
   (peaks, peak_of)
+}
+
+// The tops have to be within a stride of each other.
+fn are_linked(terrain: Terrain, a: Top, b: Top) -> Bool {
+  require a.place.size == terrain.dimensions, b.place.size == terrain.dimensions
+
+  distance(a.place, b.place) < join_distance or shelves.are_on_one_level(terrain, a, b)
+}
+
+fn grid_of(tops: [Top], dimensions: Size) -> Grid {
+  proved require have_dimensions(tops, dimensions)
+
+  claim result.columns.size == dimensions and result.weights.size == tops.size
+
+  Grid.new(tops.map(top => Site { place: top.place, weight: 0.0 }), dimensions)
+}
+
+pub spec fn Ascent.fits(self, terrain: Terrain, start_count: Int) -> Bool {
+  have_dimensions(@tops, terrain.dimensions)
+    and @reached.size == start_count
+    and are_below(@reached, @tops.size)
 }

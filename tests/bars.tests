@@ -195,7 +195,7 @@ fn some_bars(n: u8) -> Bars {
 
 // Checks an answer against the one without bars, by the rules' own words.
 fn expect_sifted(answer: Grouping, found: Grouping, bars: Bars, points: [Point]) {
-  greatest = found.peaks.map(peak => peak.density).max() else 0.0
+  greatest = found.peaks.filter(peak => peak.weight > 0).map(peak => peak.density).max() else 0.0
   clears = found.peaks.map(peak => {
     peak.weight >= bars.least_weight and peak.density / greatest >= bars.least_share
   })

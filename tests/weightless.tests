@@ -2,7 +2,7 @@
 
 import meanshift { Axis, Bars, Detail, Grouping, Options, Point, find_peaks, sweep }
 import random
-import ./samples { at, line, members, weighted }
+import ./samples { at, line, members, plane, weighted }
 
 const torus: List<Axis> = [Axis.wrapping(0.0, 12.0), Axis.wrapping(0.0, 12.0)]
 
@@ -84,4 +84,20 @@ test "weightless points change nothing on a line of steps" (seed: u32, detail: D
   points = weighted(List.filled_by(counts.size, x => (offset + F64(x) * 0.75, counts[x])))
   weightless = weighted(List.filled_by(8, _ => (offset + rng.float() * 40.0 - 3.0, 0)) + [(0.0, 0)])
   expect_no_change(line, points, weightless, some_options(edit rng, detail))
+}
+
+test "a weightless point on a plateau is a member of its peak, however far from it" {
+  points = at(List.filled_by(60, x => F64(x))) + weighted([(-9.0, 0), (66.0, 0)])
+  swept = sweep(line, points, [1.0, 3.0])
+  expect swept.levels.map(level => (level.peaks.size, level.unsettled)) == [(1, [60, 61]), (1, [])]
+}
+
+test "a weightless point that reaches a top of its own makes a peak of weight 0" {
+  // Three points that are this far apart have a fourth top between them.
+  points = [0.0, 120.0, 240.0].map(degrees => {
+    Point { position: [1.31 * degrees.to_radians().cos(), 1.31 * degrees.to_radians().sin()] }
+  })
+
+  found = find_peaks(plane, points + [bin(0, 0, 0)], 1.0)
+  expect found.peaks.map(peak => peak.weight) == [1, 1, 1, 0]
 }
