@@ -1,21 +1,11 @@
 // Times the package on large made-up inputs, and checks that it finds the crowds that were planted.
 
 import meanshift { Axis, Bars, Detail, Grouping, Options, Point }
-import random
+import ./crowds { crowds }
 
 const crowd_count = 5
 
 data Missed { name: Text, peak_count: Size }
-
-// The crowds are 10 apart on the first axis, and the first lies across a wraparound at 0.
-fn crowds(count: Size, dimensions: Size, spread: F64) -> List<Point> {
-  var rng = random.new(1)
-  List.filled_by(count, index => {
-    var position = List.filled_by(dimensions, _ => rng.normal() * spread)
-    position[0] += F64(index % crowd_count) * 10.0
-    Point { position }
-  })
-}
 
 fn time(name: Str, points: [Point], group: fn() -> Grouping fails meanshift.Problem) {
   start = Clock.monotonic()
@@ -26,14 +16,14 @@ fn time(name: Str, points: [Point], group: fn() -> Grouping fails meanshift.Prob
 }
 
 fn time_one_width(axes: [Axis], count: Size, detail: Detail) {
-  points = crowds(count, axes.size, 1.0)
+  points = crowds(count, axes.size, crowd_count)
   time("{count} points, {axes.size} axes, {detail}", points, () => {
     meanshift.find_peaks(axes, points, 1.0, Options { detail })
   })
 }
 
 fn time_sweep(axes: [Axis], count: Size, detail: Detail) {
-  points = crowds(count, axes.size, 1.0)
+  points = crowds(count, axes.size, crowd_count)
   time("{count} points, {axes.size} axes, {detail}, 20 widths", points, () => {
     widths = meanshift.widths_between(0.25, 8.0, 20)
     meanshift.sweep(axes, points, widths, Options { detail }).suggested()
@@ -42,7 +32,7 @@ fn time_sweep(axes: [Axis], count: Size, detail: Detail) {
 
 // Every peak is slight at first, so the new bars have to move nearly every point.
 fn time_new_bars(axes: [Axis], count: Size) {
-  points = crowds(count, axes.size, 1.0)
+  points = crowds(count, axes.size, crowd_count)
   options = Options { detail: :rough, bars: Bars { least_weight: count } }
   swept = meanshift.sweep(axes, points, meanshift.widths_between(0.25, 8.0, 20), options)
   time("{count} points, {axes.size} axes, 20 widths, new bars", points, () => {
@@ -52,7 +42,7 @@ fn time_new_bars(axes: [Axis], count: Size) {
 
 // About one point in 3,000 is this far from the middle of its crowd.
 fn time_greatest_distance(axes: [Axis], count: Size) {
-  points = crowds(count, axes.size, 1.0)
+  points = crowds(count, axes.size, crowd_count)
   options = Options { detail: :rough, greatest_distance: 4.0 }
   time("{count} points, {axes.size} axes, rough, 20 widths, greatest distance", points, () => {
     meanshift.sweep(axes, points, meanshift.widths_between(0.25, 8.0, 20), options).suggested()
