@@ -48,7 +48,27 @@ fn check_far_row() {
   }
 }
 
+// Copies of one crowd merge into ground that's as level as it can be, which has to be walked. That
+// should cost a few times what the first width does, however many axes and points lie around it.
+fn check_level_crowds(axis_count: Size, crowd_count: Size) {
+  crowd = crowds(6000 / crowd_count, axis_count, crowd_count: 1)
+  points = List.filled_by(crowd_count, index => F64(index) * 10.0).flat_map(shift => {
+    crowd.map(point => Point { position: [point.position[0] + shift] + point.position[1..] })
+  })
+
+  compare(
+    "leveling {crowd_count} crowds in {axis_count} axes",
+    time_sweep(points, [1.0, 2.0, 4.0]),
+    time_sweep(points, [1.0, 2.0, 4.0, 12.0]),
+    8.0,
+  )
+}
+
 fn main() {
+  for (axis_count, crowd_count) in [(8, 12), (12, 20), (16, 15)] {
+    check_level_crowds(axis_count, crowd_count)
+  }
+
   check_merging_crowds()
   check_far_row()
 }
