@@ -5,6 +5,7 @@ import parallel
 import ./grid { Grid, Site }
 import ./grouping { are_below }
 import ./shelves
+import ./stones { stride }
 import ./terrain { Terrain, Top, distance, have_dimensions }
 
 // Climbs that end in one cell of this side are treated as one from then on. Without that, joining
@@ -138,7 +139,7 @@ fn nearest_linked(terrain: Terrain, top: Top, others: [Top], nearby: Grid) -> Si
   claim if result is some(other) { other < others.size }
 
   var nearest: Size? = none, least_gap = F64.infinity()
-  for other in nearby.neighbors(top.place, shelves.stride) {
+  for other in nearby.neighbors(top.place, stride) {
     gap = distance(top.place, others[other].place)
     if gap < least_gap and are_linked(terrain, top, others[other]) {
       nearest = other
@@ -190,7 +191,7 @@ fn join_close(terrain: Terrain, tops: [Top]) -> (List<Top>, List<Size>) {
   nearby = grid_of(tops, terrain.dimensions)
   var chains = graph.UnionFind.new()
   for index, top in tops {
-    for other in nearby.neighbors(top.place, shelves.stride) {
+    for other in nearby.neighbors(top.place, stride) {
       if other <= index or chains.find(index) == chains.find(other) { continue }
       if are_linked(terrain, top, tops[other]) { _ = chains.union(index, other) }
     }

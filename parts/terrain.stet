@@ -111,11 +111,11 @@ pub fn Terrain.top_from(self, rest: [F64], max_steps: Int) -> Top? {
   // A pool of rests lies just inside their circle, where it's denser than any nudge could reach.
   var place = copy rest
   for circle in @circles { circle.project(edit place) }
-  var top = Top { density: @density(place), place }
+  var top = @top_at(place)
   for _ in 0..max_steps {
     higher = @escape(edit top, max_steps) else return top
     if not higher.is_settled { return none }
-    top = Top { place: higher.place, density: @density(higher.place) }
+    top = @top_at(higher.place)
   }
 
   none
@@ -178,7 +178,14 @@ pub fn Terrain.end_of_climb(self, start: [F64], max_steps: Int) -> Top {
 
   claim result.place.size == @dimensions
 
-  place = @climb(start, max_steps).place
+  @top_at(@climb(start, max_steps).place)
+}
+
+pub fn Terrain.top_at(self, take place: List<F64>) -> Top {
+  require place.size == @dimensions
+
+  claim result.place.size == @dimensions
+
   Top { density: @density(place), place }
 }
 

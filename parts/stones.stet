@@ -1,0 +1,127 @@
+// The stepping stones of a walk over level ground, which are the sites, pooled in small cells.
+//
+// They don't depend on where the climbs began, which matters in a sweep, where a whole floor may
+// have just one start. A stone's footing is where a climb from it ends. That's only worked out when
+// a walk comes near, so level ground costs nothing elsewhere.
+
+import parallel
+import ./grid { Grid, Site }
+import ./terrain { Climb, Terrain, Top, distance, have_dimensions, reach }
+
+// A walk goes on to the stones that are less than this much further along. It's just over a width,
+// since sites that are a width apart are level, and those that are further apart aren't.
+pub const stride = 1.0 + 1.0 / 32.0
+
+// Climbs that are this close after one step go on as one. With many axes, a crowd can have
+// thousands of stones that all step to one place on a ridge, and then creep along it.
+const meeting_distance = 1.0 / 8.0
+
+// A climb to a footing ends when it's this far from its stone, so that the way there stays short.
+const leash = 2.0
+
+pub type Stones {
+  sites: List<Site>,
+  nearby: Grid,
+  // For each stone that a walk has come near, the one whose climb it shares, which may be itself.
+  leaders: List<Size?>,
+  // Only a leader's footing has been worked out.
+  pub readonly footings: List<Top>,
+  pub readonly dimensions: Size,
+}
+  claim @sites.size == @nearby.weights.size == @leaders.size == @footings.size
+  claim @nearby.columns.size == @dimensions
+  claim grid.have_dimensions(@sites, @dimensions) and have_dimensions(@footings, @dimensions)
+  claim every leader in @leaders {
+    if leader is some(stone) { stone < @footings.size }
+  }
+
+pub fn Stones.new(terrain: Terrain) -> Stones {
+  claim result.dimensions == terrain.dimensions
+
+  // However many axes there are, a cell is at most half a stride from corner to corner.
+  side = min(0.25, 0.5 / F64(terrain.dimensions).sqrt())
+  sites = grid.pool(terrain.sites, terrain.dimensions, side).sites
+  Stones {
+    nearby: Grid.new(sites, terrain.dimensions),
+    leaders: List<Size?>.filled(sites.size, none),
+    footings: sites.map(site => Top { place: site.place, density: 0.0 }),
+    sites,
+    dimensions: terrain.dimensions,
+  }
+}
+
+// How far a walk from this place has to look for its next stones. A ridge can run between rows of
+// sites, and then they're some way to the side as well as further along.
+pub fn Stones.search_radius(self, place: [F64]) -> F64 {
+  require place.size == @dimensions
+
+  near = @nearby.neighbors(place, reach)
+  stride.hypot(near.map(stone => distance(@sites[stone].place, place)).min() else 0.0)
+}
+
+// Returns, for each of the tops, the leaders of the stones that are within the radius.
+pub fn Stones.around(
+  edit self,
+  terrain: Terrain,
+  tops: [Top],
+  radius: F64,
+  max_steps: Int,
+) -> List<List<Size>> {
+  proved require terrain.dimensions == @dimensions, have_dimensions(tops, @dimensions)
+
+  claim @dimensions == old @dimensions and @footings.size == old @footings.size
+  claim result.size == tops.size and every near in result {
+    every stone in near { stone < @footings.size }
+  }
+
+  near_each = parallel.map(tops, top => @nearby.neighbors(top.place, radius))
+  var untried = List<Size>()
+  for near in near_each {
+    for stone in near {
+      if @leaders[stone] is not none { continue }
+      @leaders[stone] = stone
+      untried.push(stone)
+    }
+  }
+
+  @find_footings(terrain, untried, max_steps)
+  near_each.map(near => near.filter_map(stone => @leaders[stone]))
+}
+
+fn Stones.find_footings(edit self, terrain: Terrain, stones: [Size], max_steps: Int) {
+  proved require terrain.dimensions == @dimensions, every stone in stones { stone < @footings.size }
+
+  claim @dimensions == old @dimensions and @footings.size == old @footings.size
+
+  first_steps = parallel.map(stones, stone => terrain.climb(@sites[stone].place, 1))
+  met = Grid.new(first_steps.map(step => Site { place: step.place, weight: 0.0 }), @dimensions)
+  var leading = List<Size>(), is_led = List.filled(stones.size, false)
+  for index, step in first_steps {
+    if is_led[index] { continue }
+    leading.push(index)
+    for other in met.neighbors(step.place, meeting_distance) {
+      if other <= index or is_led[other] { continue }
+      is_led[other] = true
+      @leaders[stones[other]] = stones[index]
+    }
+  }
+
+  ends = parallel.map(leading, index => {
+    climb_on(terrain, @sites[stones[index]].place, first_steps[index], max_steps)
+  })
+
+  for order, end in take ends { @footings[stones[leading[order]]] = end }
+}
+
+fn climb_on(terrain: Terrain, stone: [F64], take climb: Climb, max_steps: Int) -> Top {
+  require stone.size == terrain.dimensions, climb.place.size == terrain.dimensions
+
+  claim result.place.size == terrain.dimensions
+
+  for _ in 1..max_steps {
+    if climb.is_settled or distance(climb.place, stone) > leash { break }
+    climb = terrain.climb(climb.place, 1)
+  }
+
+  terrain.top_at(climb.place)
+}
