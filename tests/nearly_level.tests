@@ -1,7 +1,9 @@
 // A crowd has a peak however nearly level its top is, and ground that leads higher never is one.
 
+import math
 import meanshift { Axis, Point, find_peaks, sweep }
-import ./samples { line, weighted }
+import random
+import ./samples { line, nearly_level, runs_of, weighted }
 
 const minutes: List<Axis> = [Axis.wrapping(0.0, 1440.0)]
 
@@ -19,4 +21,46 @@ test "a crowd whose top is just above level has one life" {
   swept = sweep(minutes, shift_with_busiest_minute(), [5.0, 10.0, 15.0, 20.0, 30.0])
   expect swept.levels.map(level => level.peaks.size) == [1, 1, 1, 1, 1]
   expect swept.lives.map(life => life.fate) == [:survived]
+}
+
+// The density of counts in bins along a line, worked out the plain way at every sixteenth of a
+// width.
+data Profile { gap: F64, densities: List<F64> }
+
+fn profile_of(points: [Point], width: F64) -> Profile {
+  gap = width / 16.0
+  densities = List.filled_by(nearest_whole(F64(points.size) / gap) + 1, index => {
+    math.sum_of(points, point => {
+      d = (point.position[0] - F64(index) * gap) / width
+      if d.abs() < 4.0 { F64(point.weight) * (1.0 - d * d / 16.0).powi(9) } else { 0.0 }
+    })
+  })
+
+  Profile { gap, densities }
+}
+
+fn nearest_whole(x: F64) -> Int { x.round().to_int() else panic("it's a small number") }
+
+// The first and last index that can be reached from `start` without going below the floor.
+fn Profile.around(self, start: Int, floor: F64) -> (Int, Int) {
+  var first = start, last = start
+  while first > 0 and @densities[first - 1] >= floor { first -= 1 }
+  while last + 1 < @densities.size and @densities[last + 1] >= floor { last += 1 }
+  (first, last)
+}
+
+// NOTES.md's level ground is within 2e-5 of a top either way, so this looks a little beyond 4e-5.
+test "every top that leads nowhere higher has a peak" (seed: u32) {
+  set_time_limit(120s)
+  var rng = random.new(seed)
+  (width, base) = (1.0 + rng.float() * 3.0, 3000 + rng.below(9000))
+  side = nearest_whole(width * 7.0) + rng.below(8)
+  points = each(runs_of([(side, base), (1, base + 1), (side, base)]), nearly_level(edit rng))
+  peaks = find_peaks(line, points, width).peaks
+  profile = profile_of(points, width)
+  for index, density in profile.densities {
+    (first, last) = profile.around(index, density * (1.0 - 4.5e-5))
+    if profile.densities[first..=last].any(other => other > density) { continue }
+    expect peaks.any(peak => first - 1 <= nearest_whole(peak.position[0] / profile.gap) <= last + 1)
+  }
 }

@@ -54,3 +54,18 @@ pub fn twelve_stops(edit rng: random.Rng) -> List<Point> {
     Point { position: [stop + rng.normal() * 15.0, 2500.0 + rng.normal() * 15.0] }
   })
 }
+
+// Counts in the bins from 0 up, as runs of equal ones. Each pair is a run's length and its count.
+pub fn runs_of(runs: [(Int, Int)]) -> List<Point> {
+  counts = runs.flat_map(((length, count)) => List.filled(length, count))
+  weighted(List.filled_by(counts.size, index => (F64(index), counts[index])))
+}
+
+// Bumps, valleys and steps that differ by a count or two. The largest counts make those about as
+// small as the limit on level ground.
+pub fn nearly_level(edit rng: random.Rng) -> List<Point> {
+  base = [1, 10, 1000, 10_000, 20_000, 50_000][rng.below(6)]
+  runs_of(List.filled_by(2 + rng.below(4), _ => {
+    (if rng.below(3) == 0 { 1 } else { 6 + rng.below(14) }, base + rng.below(3))
+  }))
+}
