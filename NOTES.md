@@ -27,6 +27,7 @@ There are none.
     Points that are left out still pull, and in a sweep they move on with the peak that they reached.
 11. Points of weight 0 never change how the other points are grouped. The only exception is that, in
     a sweep with a greatest distance, a near one keeps the far points that it shared a peak with.
+12. A crowd has a peak however nearly level its top is.
 
 ## Other rules
 - Tops are one peak, at the densest of them, if they're less than half a width apart, or up to a
@@ -35,9 +36,10 @@ There are none.
 - Equal, evenly spaced points are level if they're up to a width apart. Any further, and their
   density ripples, which gives up to a peak for each, on them or between them.
 - Level ground is a peak only if it leads nowhere higher. Otherwise the points on it are unsettled.
-  Ground is level while its density stays within 1 part in 50,000, and it leads higher if a climb
-  from a point within a width of it ends above that. For a ridge that runs between rows of points,
-  that width is measured along the ridge.
+  Ground is level with a top while its density is within 1 part in 50,000 of it, and it leads higher
+  if there's a way to ground above that which never dips below it.
+- In a sweep, level ground may lead up to a top that no other peak has reached. Then its peak moves
+  there, and its points stay members.
 - Equally heavy peaks come in an order that depends on their positions, and not on the input's order.
 - On a straight axis, a peak is never outside the range of the points.
 - Values far from 0, such as timestamps, group as they would near it. But if one axis's values span

@@ -3,44 +3,65 @@
 // Every climb rests at once on level ground, and no nudge reaches its edge. So the floor beside a
 // hill looks just like a plateau until it's walked from end to end.
 
+import ./grouping { are_below }
+import ./passes { Search }
 import ./stones { Stones, stride }
-import ./terrain { Terrain, Top, distance, have_dimensions }
+import ./terrain { Terrain, Top, distance, have_dimensions, least_gain }
 
-// Ground is level with a peak if their densities differ by no more than this share. That allows for
+// Ground is level with a top if their densities differ by no more than this share. That allows for
 // the ripple of equal sites that are up to a width apart.
 const level_share = 2e-5
 
 // Any top is level with what's right beside it, so level ground has to go on for this far.
 const least_extent = 3.0 / 16.0
 
-// Whether each peak is only a shelf, and places all over the level ground of those that aren't.
-pub data Survey { is_shelf: List<Bool>, plateaus: List<Top> }
+// At the foot of a hill, the ground can fall and rise again within little more than this.
+const foot_length = 1.0 / 8.0
 
-pub fn survey(terrain: Terrain, peaks: [Top], max_steps: Int) -> Survey {
+// The highest top that a peak's level ground leads to, which is none if the steps ran out on the
+// way there.
+pub data Lead { end: Top? }
+
+// The footings that a walk crossed, the highest one that it could step up to from them, and the
+// earlier walker with the highest end that it met.
+data Walk { plateau: List<Top> = [], exit: Top? = none, met: Size? = none }
+
+// Each stone notes the peak whose walk crossed it, so that many peaks on one floor cost no more
+// than one.
+type Ground { stones: Stones, crossed_by: List<Size?>, leads: List<Lead> }
+
+// Returns where each peak leads, or none if no peak is on level ground.
+pub fn survey(terrain: Terrain, peaks: [Top], max_steps: Int) -> List<Lead>? {
   proved require have_dimensions(peaks, terrain.dimensions)
 
-  claim result.is_shelf.size == peaks.size and have_dimensions(result.plateaus, terrain.dimensions)
+  claim if result is some(leads) {
+    leads.size == peaks.size and every lead in leads { lead.has_dimensions(terrain.dimensions) }
+  }
 
-  nothing_level = Survey { is_shelf: peaks.map(peak => peak.is_rising), plateaus: [] }
-  if not peaks.any(peak => peak.is_loose) { return nothing_level }
-  var stones = Stones.new(terrain), is_shelf = List<Bool>()
-  var crossed_by = List<Size?>.filled(stones.footings.size, none)
+  if not peaks.any(peak => peak.is_loose) { return none }
+  var stones = Stones.new(terrain), is_level = List<Bool>()
   for peak in peaks {
-    is_shelf.push(
-      if shows_level_ground(edit stones, terrain, peak, max_steps) {
-        leads_higher(edit stones, terrain, peak, is_shelf, edit crossed_by, max_steps)
-      } else {
-        peak.is_rising
-      }
-    )
+    is_level.push(peak.is_rising or shows_level_ground(edit stones, terrain, peak, max_steps))
   }
 
-  var plateaus = List<Top>()
-  for stone, footing in stones.footings {
-    if crossed_by[stone] is some(walker) and not is_shelf[walker] { plateaus.push(footing) }
+  var ground = Ground {
+    crossed_by: List<Size?>.filled(stones.footings.size, none),
+    stones,
+    leads: peaks.map(peak => Lead { end: peak }),
   }
 
-  Survey { is_shelf, plateaus }
+  // Being level isn't transitive, so a top can be level with a shelf that leads up to it. The
+  // densest walk first, and so never take a lower one's word for where they lead.
+  order = List<Size>.filled_by(peaks.size, index => index).sorted_by(index => -peaks[index].density)
+  for walker in order {
+    invariant ground.fits(terrain) and ground.leads.size == peaks.size
+
+    if not is_level[walker] { continue }
+    lead = ground.follow(terrain, walker, peaks[walker], max_steps)
+    ground.leads[walker] = lead
+  }
+
+  ground.leads
 }
 
 // Whether a climb from some stone near the peak ends a little way off, and level with it. Unlike a
@@ -57,6 +78,103 @@ fn shows_level_ground(edit stones: Stones, terrain: Terrain, peak: Top, max_step
   })
 }
 
+// Walks and climbs by turns, until the ground leads no higher.
+fn Ground.follow(edit self, terrain: Terrain, walker: Size, peak: Top, max_steps: Int) -> Lead {
+  proved require @fits(terrain), walker < @leads.size, peak.place.size == terrain.dimensions
+
+  claim @fits(terrain) and @leads.size == old @leads.size
+  claim result.has_dimensions(terrain.dimensions)
+
+  var top = peak
+  for _ in 0..max_steps {
+    invariant @fits(terrain) and @leads.size == old @leads.size
+
+    walk = @walk(terrain, walker, top, max_steps)
+    if walk.met is some(other) {
+      end = @leads[other].end else break
+      if walk.exit is none or is_above(end, top) { return Lead { end } }
+    }
+
+    exit = walk.exit else {
+      densest = walk.plateau.max_by(footing => footing.density) else top
+      end = if densest.density > top.density * (1.0 + least_gain) { densest } else { top }
+      return Lead { end: Top { ..end, is_loose: true } }
+    }
+
+    climb = terrain.climb(exit.place, max_steps)
+    if not climb.is_settled { break }
+    top = terrain.top_from(climb.place, max_steps) else break
+    if not top.is_loose { return Lead { end: top } }
+  }
+
+  Lead { end: none }
+}
+
+// Walks all the ground that's level with a top and that no walk has crossed yet.
+fn Ground.walk(edit self, terrain: Terrain, walker: Size, top: Top, max_steps: Int) -> Walk {
+  proved require @fits(terrain), walker < @leads.size, top.place.size == terrain.dimensions
+
+  claim @fits(terrain) and @leads.size == old @leads.size and result.fits(terrain, @leads.size)
+
+  radius = @stones.search_radius(top.place)
+  var walk = Walk {}, wave: List<Top> = [top]
+  while not wave.is_empty() {
+    invariant @fits(terrain) and @leads.size == old @leads.size and walk.fits(terrain, @leads.size)
+    invariant have_dimensions(wave, terrain.dimensions)
+    decreases wave.size + @uncrossed()
+
+    spec left = @uncrossed()
+    near_each = @stones.around(terrain, wave, radius, max_steps)
+    var next_wave = List<Top>()
+    for index, from in wave {
+      invariant @fits(terrain) and @leads.size == old @leads.size
+      invariant walk.fits(terrain, @leads.size) and have_dimensions(next_wave, terrain.dimensions)
+      invariant next_wave.size + @uncrossed() == left
+
+      for stone in near_each[index] {
+        invariant @fits(terrain) and @leads.size == old @leads.size
+        invariant walk.fits(terrain, @leads.size) and have_dimensions(next_wave, terrain.dimensions)
+        invariant next_wave.size + @uncrossed() == left
+
+        to = @stones.footings[stone]
+        if @crossed_by[stone] is some(other) {
+          is_higher = other != walker and @height_of(other) > @height_of(walk.met)
+          if is_higher and can_step(terrain, top, from, to, max_steps) { walk.met = other }
+        } else if is_above(to, top) {
+          is_higher = to.density > (walk.exit?.density else 0.0)
+          if is_higher and can_step(terrain, top, from, to, max_steps) { walk.exit = to }
+        } else if can_step(terrain, top, from, to, max_steps) {
+          @crossed_by[stone] = walker
+          next_wave.push(to)
+        }
+      }
+    }
+
+    walk.plateau.append(replace(edit wave, next_wave))
+  }
+
+  walk
+}
+
+// How high a walker ended. One that ran out of steps was still going up.
+fn Ground.height_of(self, walker: Size?) -> F64 {
+  proved require if walker is some(index) { index < @leads.size }
+
+  @leads[walker else return 0.0].end?.density else F64.infinity()
+}
+
+// Whether there's a way between two footings that's never too low to be level with the top.
+fn can_step(terrain: Terrain, top: Top, from: Top, to: Top, max_steps: Int) -> Bool {
+  require from.place.size == terrain.dimensions, to.place.size == terrain.dimensions
+
+  floor = top.density * (1.0 - level_share)
+  smooth_length = if is_above(to, top) { foot_length } else { stride }
+  to.density >= floor and Search { floor, smooth_length, max_steps }.finds_way(terrain, from, to)
+}
+
+// Whether one top is too much denser than another to be level with it.
+pub fn is_above(top: Top, other: Top) -> Bool { top.density > other.density * (1.0 + level_share) }
+
 // Whether two tops that are within a stride of each other are level, with no dip between them.
 pub fn are_on_one_level(terrain: Terrain, a: Top, b: Top) -> Bool {
   require a.place.size == terrain.dimensions, b.place.size == terrain.dimensions
@@ -69,49 +187,23 @@ pub fn are_on_one_level(terrain: Terrain, a: Top, b: Top) -> Bool {
   (terrain.end_of_climb(middle, 1).density - a.density).abs() <= tolerance
 }
 
-// Walks the ground that's level with a peak, given the answers for the peaks before it. Each stone
-// notes the peak whose walk crossed it, so that many peaks on one floor cost no more than one.
-fn leads_higher(
-  edit stones: Stones,
-  terrain: Terrain,
-  peak: Top,
-  earlier: [Bool],
-  edit crossed_by: [Size?],
-  max_steps: Int,
-) -> Bool {
-  proved require stones.footings.size == crossed_by.size
-  proved require peak.place.size == stones.dimensions == terrain.dimensions
-  proved require every walker in crossed_by {
-    if walker is some(index) { index <= earlier.size }
-  }
+// The claims use these terms, which are never compiled.
 
-  claim every walker in crossed_by {
-    if walker is some(index) { index <= earlier.size }
-  }
-
-  radius = stones.search_radius(peak.place)
-  var frontier: List<Top> = [peak]
-  while frontier.pop() is some(top) {
-    invariant have_dimensions(frontier, terrain.dimensions)
-    decreases frontier.size + crossed_by.count(walker => walker is none)
-
-    spec left = frontier.size + crossed_by.count(walker => walker is none)
-    near = stones.around(terrain, [top], radius, max_steps)[0]
-    for stone in near {
-      invariant have_dimensions(frontier, terrain.dimensions)
-      invariant frontier.size + crossed_by.count(walker => walker is none) == left
-
-      footing = stones.footings[stone]
-      if footing.density > peak.density * (1.0 + level_share) { return true }
-      if footing.density < peak.density * (1.0 - level_share) { continue }
-      if crossed_by[stone] is some(walker) {
-        if walker < earlier.size and earlier[walker] { return true }
-      } else {
-        crossed_by[stone] = earlier.size
-        frontier.push(footing)
-      }
-    }
-  }
-
-  false
+pub spec fn Lead.has_dimensions(self, dimensions: Int) -> Bool {
+  if @end is some(end) { end.place.size == dimensions }
 }
+
+spec fn Walk.fits(self, terrain: Terrain, peak_count: Int) -> Bool {
+  have_dimensions(@plateau, terrain.dimensions)
+    and (if @exit is some(exit) { exit.place.size == terrain.dimensions })
+    and (if @met is some(walker) { walker < peak_count })
+}
+
+spec fn Ground.fits(self, terrain: Terrain) -> Bool {
+  @stones.dimensions == terrain.dimensions
+    and @crossed_by.size == @stones.footings.size
+    and are_below(@crossed_by, @leads.size)
+    and every lead in @leads { lead.has_dimensions(terrain.dimensions) }
+}
+
+spec fn Ground.uncrossed(self) -> Int { @crossed_by.count(walker => walker is none) }

@@ -4,7 +4,7 @@ import graph
 import parallel
 import ./grid { Grid, Site }
 import ./grouping { are_below }
-import ./shelves
+import ./shelves { Lead }
 import ./stones { stride }
 import ./terrain { Terrain, Top, distance, have_dimensions }
 
@@ -65,30 +65,37 @@ fn gather(terrain: Terrain, tops: [Top], max_steps: Int) -> Ascent {
   claim result.fits(terrain, tops.size)
 
   (joined, joined_of) = join_close(terrain, tops)
-  (peaks, peak_of) = sort_out_level_ground(terrain, joined, max_steps)
-  Ascent { tops: peaks, reached: joined_of.map(index => peak_of[index]) }
+  leads = shelves.survey(terrain, joined, max_steps)
+    else return Ascent { tops: joined, reached: joined_of.map(index => some(index)) }
+
+  (ends, end_of) = compact(drop_shelves(terrain, joined, leads))
+  (peaks, peak_of) = join_close(terrain, ends)
+  Ascent { tops: peaks, reached: joined_of.map(index => some(peak_of[try end_of[index]])) }
 }
 
-// Drops the peaks that are shelves, and joins those that share a plateau. In a sweep, the starts on
-// a plateau may be too few to make a chain of their own.
-fn sort_out_level_ground(
-  terrain: Terrain,
-  peaks: [Top],
-  max_steps: Int,
-) -> (List<Top>, List<Size?>) {
-  proved require have_dimensions(peaks, terrain.dimensions)
+// Returns where each peak leads, or none if it's a shelf below another. If no other peak is up
+// there, as can happen in a sweep, a shelf moves up, so that its crowd still has a peak.
+fn drop_shelves(terrain: Terrain, peaks: [Top], leads: [Lead]) -> List<Top?> {
+  proved require leads.size == peaks.size,
+    every lead in leads { lead.has_dimensions(terrain.dimensions) }
 
-  claim have_dimensions(result.0, terrain.dimensions)
-  claim result.1.size == peaks.size and are_below(result.1, result.0.size)
+  claim result.size == peaks.size and every item in result {
+    if item is some(end) { end.place.size == terrain.dimensions }
+  }
 
-  survey = shelves.survey(terrain, peaks, max_steps)
-  (kept, kept_of) = compact(List<Top?>.filled_by(peaks.size, index => {
-    if survey.is_shelf[index] { none } else { peaks[index] }
-  }))
+  (ends, end_of) = compact(leads.map(lead => lead.end))
+  (summits, summit_of) = join_close(terrain, ends)
+  var is_taken = List.filled(summits.size, false)
+  for index, peak in peaks {
+    end = end_of[index] else continue
+    if not shelves.is_above(ends[end], peak) { is_taken[summit_of[end]] = true }
+  }
 
-  if survey.plateaus.is_empty() { return (kept, kept_of) }
-  (joined, joined_of) = join_close(terrain, kept + survey.plateaus)
-  (joined, kept_of.map(index => joined_of[try index]))
+  List<Top?>.filled_by(peaks.size, index => {
+    end = try end_of[index]
+    if shelves.is_above(ends[end], peaks[index]) and is_taken[summit_of[end]] { return none }
+    ends[end]
+  })
 }
 
 // Finds a peak for each top that weightless starts reached. `found` has the peak of each of the

@@ -11,14 +11,14 @@ import ./grid { Grid, Site }
 pub const reach = 4.0
 
 // A climb has settled when a step moves it less than this.
-const settled_step = 1e-4
+pub const settled_step = 1e-4
 
 // A resting place is tested by climbing again from this far away.
 const nudge_length = 1.0 / 32.0
 
 // A place is only higher if its density is greater by this share. Otherwise rounding would lead
 // climbs astray on level ground, and break a ridge into pieces.
-const least_gain = 1e-7
+pub const least_gain = 1e-7
 
 // A span is read this many sites at a time, so that the scratch space stays in the cache.
 const batch_size = 256
@@ -78,9 +78,26 @@ fn Terrain.step(self, place: [F64], edit scratch: [F64]) -> List<F64>? {
 
   claim if result is some(next) { next.size == @dimensions }
 
-  var next = try @mean_around(place, edit scratch)
-  for circle in @circles { circle.project(edit next) }
-  next
+  @onto_circles(try @mean_around(place, edit scratch))
+}
+
+// Returns the nearest place that stands for a position, which is on each wrapping axis's circle.
+pub fn Terrain.onto_circles(self, take place: List<F64>) -> List<F64> {
+  require place.size == @dimensions
+
+  claim result.size == @dimensions
+
+  for circle in @circles { circle.project(edit place) }
+  place
+}
+
+// Returns how one step would move a climb that's at the place.
+pub fn Terrain.shift_at(self, place: [F64]) -> List<F64> {
+  require place.size == @dimensions
+
+  claim result.size == @dimensions
+
+  offset(place, @climb(place, 1).place)
 }
 
 // An average of places on a circle lies inside it, so this moves one straight out to the rim.
@@ -109,9 +126,7 @@ pub fn Terrain.top_from(self, rest: [F64], max_steps: Int) -> Top? {
   claim if result is some(top) { top.place.size == @dimensions }
 
   // A pool of rests lies just inside their circle, where it's denser than any nudge could reach.
-  var place = copy rest
-  for circle in @circles { circle.project(edit place) }
-  var top = @top_at(place)
+  var top = @top_at(@onto_circles(rest))
   for _ in 0..max_steps {
     higher = @escape(edit top, max_steps) else return top
     if not higher.is_settled { return none }
@@ -130,11 +145,10 @@ fn Terrain.escape(self, edit top: Top, max_steps: Int) -> Climb? {
   claim if result is some(climb) { climb.place.size == @dimensions }
 
   if @is_sharp(top.place) { return none }
-  next = @climb(top.place, 1).place
-  onward = List.filled_by(next.size, axis => next[axis] - top.place[axis])
+  onward = @shift_at(top.place)
 
   // Any one direction could run along the floor of a valley, so every axis is tried.
-  for direction in [onward] + List.filled_by(next.size, axis => along(axis, next.size)) {
+  for direction in [onward] + List.filled_by(@dimensions, axis => along(axis, @dimensions)) {
     length = math.dot(direction, direction).sqrt()
     if length == 0.0 { continue }
     probe = @probe(top.place, direction, nudge_length / length, max_steps) else continue
@@ -158,11 +172,7 @@ fn Terrain.probe(self, home: [F64], direction: [F64], factor: F64, max_steps: In
 
   claim if result is some(climb) { climb.place.size == @dimensions }
 
-  var climb = Climb {
-    place: List.filled_by(home.size, axis => home[axis] + direction[axis] * factor),
-    is_settled: false,
-  }
-
+  var climb = Climb { place: moved(home, direction, factor), is_settled: false }
   for _ in 0..max_steps {
     climb = @climb(climb.place, 1)
     if distance(climb.place, home) < return_distance(@dimensions) { return none }
@@ -301,6 +311,18 @@ pub fn distance(a: [F64], b: [F64]) -> F64 {
   require a.size == b.size
 
   math.sum_of_pairs(a, b, (x, y) => (x - y) * (x - y)).sqrt()
+}
+
+pub fn offset(from: [F64], to: [F64]) -> List<F64> {
+  require from.size == to.size
+
+  List.filled_by(from.size, axis => to[axis] - from[axis])
+}
+
+pub fn moved(place: [F64], direction: [F64], factor: F64) -> List<F64> {
+  require place.size == direction.size
+
+  List.filled_by(place.size, axis => place[axis] + direction[axis] * factor)
 }
 
 pub spec fn have_dimensions(tops: [Top], dimensions: Int) -> Bool {

@@ -1,0 +1,60 @@
+// Looks for a way from one top to another that never dips below a floor.
+
+import math
+import ./terrain { Terrain, Top, distance, moved, offset, settled_step }
+
+// No dip fits between two places that are this close.
+const sounding_gap = 1.0 / 32.0
+
+// This many halvings take a way of a few widths down to that gap, unless it keeps jumping aside.
+const most_halvings = 10
+
+// The density is smooth, so a stretch that's shorter than `smooth_length` can't hide a dip if its
+// ends and its middle are much closer to each other than to the floor.
+pub data Search { floor: F64, smooth_length: F64, max_steps: Int }
+
+pub fn Search.finds_way(
+  self,
+  terrain: Terrain,
+  a: Top,
+  b: Top,
+  halvings: Size = most_halvings,
+) -> Bool {
+  require a.place.size == terrain.dimensions, b.place.size == terrain.dimensions
+  decreases halvings
+
+  length = distance(a.place, b.place)
+  if length < sounding_gap { return true }
+  if halvings == 0 { return false }
+  middle = @pass_between(terrain, a, b) else return false
+  lowest = min(middle.density, min(a.density, b.density))
+  highest = max(middle.density, max(a.density, b.density))
+  if length < @smooth_length and 2.0 * (highest - lowest) <= lowest - @floor { return true }
+
+  // allow(deep-input): `halvings` starts at 10, and is one less at each level.
+  @finds_way(terrain, a, middle, halvings - 1) and @finds_way(terrain, middle, b, halvings - 1)
+}
+
+// Returns a place halfway between two tops that isn't below the floor. It may be off to one side,
+// since a ridge can curve.
+fn Search.pass_between(self, terrain: Terrain, a: Top, b: Top) -> Top? {
+  require a.place.size == terrain.dimensions, b.place.size == terrain.dimensions
+
+  claim if result is some(pass) { pass.place.size == terrain.dimensions }
+
+  way = offset(a.place, b.place)
+  var place = moved(a.place, way, 0.5)
+  for _ in 0..@max_steps {
+    pass = terrain.top_at(terrain.onto_circles(place))
+    if pass.density >= @floor { return pass }
+    shift = terrain.shift_at(pass.place)
+    sideways = moved(shift, way, -math.dot(shift, way) / math.dot(way, way))
+
+    // A step is about as long as the slope, so it's also the share that a whole width would gain.
+    slope = math.dot(sideways, sideways).sqrt()
+    if not (slope >= max(settled_step, 1.0 - pass.density / @floor)) { break }
+    place = moved(pass.place, sideways, 1.0)
+  }
+
+  none
+}
