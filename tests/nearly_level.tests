@@ -3,7 +3,7 @@
 import math
 import meanshift { Axis, Point, find_peaks, sweep }
 import random
-import ./samples { line, nearly_level, runs_of, weighted }
+import ./samples { line, nearly_level, runs_of, spots, weighted }
 
 const minutes: List<Axis> = [Axis.wrapping(0.0, 1440.0)]
 
@@ -63,4 +63,19 @@ test "every top that leads nowhere higher has a peak" (seed: u32) {
     if profile.densities[first..=last].any(other => other > density) { continue }
     expect peaks.any(peak => first - 1 <= nearest_whole(peak.position[0] / profile.gap) <= last + 1)
   }
+}
+
+test "the quietest hour of the night isn't a peak" {
+  found = find_peaks([Axis.wrapping(0.0, 24.0)], runs_of([(7, 1), (17, each(2, 10))]), 1.0)
+  expect found.peaks.size == 1 and 7.0 <= found.peaks[0].position[0] <= 23.0
+}
+
+test "the middle of a shallow valley isn't a peak" {
+  places = spots(find_peaks(line, runs_of([(10, 11), (9, 10), (10, 11)]), 1.5)).sorted()
+  expect places.size == 2 and places[0] < 10.0 and places[1] > 18.0
+}
+
+test "the steps on a slope aren't peaks" {
+  places = spots(find_peaks(line, runs_of([(10, 57), (9, 58), (9, 59), (20, 60)]), 1.5))
+  expect places.size == 1 and places[0] > 28.0
 }
