@@ -79,3 +79,19 @@ test "the steps on a slope aren't peaks" {
   places = spots(find_peaks(line, runs_of([(10, 57), (9, 58), (9, 59), (20, 60)]), 1.5))
   expect places.size == 1 and places[0] > 28.0
 }
+
+// The short runs here are level for so little of a width that only their ripple shows.
+test "no peak leads higher without a dip" (seed: u32) {
+  set_time_limit(120s)
+  var rng = random.new(seed)
+  width = [1.0, 1.04, 1.5, 1.0 + rng.float()][rng.below(4)]
+  (length, low) = (nearest_whole(width * 6.5) + rng.below(3), 1 + rng.below(60))
+  step = runs_of([(10, low + rng.below(3) - 1), (length, low), (10, low + 1 + rng.below(9))])
+  points = each(step, nearly_level(edit rng))
+  profile = profile_of(points, width)
+  for peak in find_peaks(line, points, width).peaks {
+    start = nearest_whole(peak.position[0] / profile.gap)
+    (first, last) = profile.around(start, peak.density * (1.0 - 1.8e-5))
+    expect profile.densities[first..=last].all(other => other < peak.density * (1.0 + 2.2e-5))
+  }
+}
