@@ -27,7 +27,8 @@ There are none.
     Points that are left out still pull, and in a sweep they move on with the peak that they reached.
 11. Points of weight 0 never change how the other points are grouped. The only exception is that, in
     a sweep with a greatest distance, a near one keeps the far points that it shared a peak with.
-12. A crowd has a peak however nearly level its top is.
+12. A crowd has a peak however nearly level its top is, and ground that leads higher, such as a
+    valley or a step, never is one.
 
 ## Other rules
 - Tops are one peak, at the densest of them, if they're less than half a width apart, or up to a
@@ -38,6 +39,8 @@ There are none.
 - Level ground is a peak only if it leads nowhere higher. Otherwise the points on it are unsettled.
   Ground is level with a top while its density is within 1 part in 50,000 of it, and it leads higher
   if there's a way to ground above that which never dips below it.
+- A top that bends down more than level ground's ripple can is a peak, however slight the dip beyond
+  it. That's when one step takes back at least 1/1000 of a nudge in every direction.
 - In a sweep, level ground may lead up to a top that no other peak has reached. Then its peak moves
   there, and its points stay members.
 - Equally heavy peaks come in an order that depends on their positions, and not on the input's order.

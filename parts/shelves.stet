@@ -3,17 +3,16 @@
 // Every climb rests at once on level ground, and no nudge reaches its edge. So the floor beside a
 // hill looks just like a plateau until it's walked from end to end.
 
+import parallel
+import ./domes
 import ./grouping { are_below }
 import ./passes { Search }
 import ./stones { Stones, stride }
-import ./terrain { Terrain, Top, distance, have_dimensions, least_gain }
+import ./terrain { Terrain, Top, have_dimensions, least_gain }
 
 // Ground is level with a top if their densities differ by no more than this share. That allows for
 // the ripple of equal sites that are up to a width apart.
 const level_share = 2e-5
-
-// Any top is level with what's right beside it, so level ground has to go on for this far.
-const least_extent = 3.0 / 16.0
 
 // At the foot of a hill, the ground can fall and rise again within little more than this.
 const foot_length = 1.0 / 8.0
@@ -39,11 +38,9 @@ pub fn survey(terrain: Terrain, peaks: [Top], max_steps: Int) -> List<Lead>? {
   }
 
   if not peaks.any(peak => peak.is_loose) { return none }
-  var stones = Stones.new(terrain), is_level = List<Bool>()
-  for peak in peaks {
-    is_level.push(peak.is_rising or shows_level_ground(edit stones, terrain, peak, max_steps))
-  }
-
+  is_dome = parallel.map(peaks, peak => domes.is_dome(terrain, peak))
+  if not is_dome.has(false) { return none }
+  stones = Stones.new(terrain)
   var ground = Ground {
     crossed_by: List<Size?>.filled(stones.footings.size, none),
     stones,
@@ -56,26 +53,12 @@ pub fn survey(terrain: Terrain, peaks: [Top], max_steps: Int) -> List<Lead>? {
   for walker in order {
     invariant ground.fits(terrain) and ground.leads.size == peaks.size
 
-    if not is_level[walker] { continue }
+    if is_dome[walker] { continue }
     lead = ground.follow(terrain, walker, peaks[walker], max_steps)
     ground.leads[walker] = lead
   }
 
   ground.leads
-}
-
-// Whether a climb from some stone near the peak ends a little way off, and level with it. Unlike a
-// nudge along an axis, that finds level ground whichever way it runs.
-fn shows_level_ground(edit stones: Stones, terrain: Terrain, peak: Top, max_steps: Int) -> Bool {
-  require peak.place.size == terrain.dimensions, stones.dimensions == terrain.dimensions
-
-  if not peak.is_loose { return false }
-  near = stones.around(terrain, [peak], stones.search_radius(peak.place), max_steps)[0]
-  near.any(stone => {
-    footing = stones.footings[stone]
-    least_extent <= distance(footing.place, peak.place) < stride
-      and are_on_one_level(terrain, peak, footing)
-  })
 }
 
 // Walks and climbs by turns, until the ground leads no higher.
@@ -104,7 +87,7 @@ fn Ground.follow(edit self, terrain: Terrain, walker: Size, peak: Top, max_steps
     climb = terrain.climb(exit.place, max_steps)
     if not climb.is_settled { break }
     top = terrain.top_from(climb.place, max_steps) else break
-    if not top.is_loose { return Lead { end: top } }
+    if domes.is_dome(terrain, top) { return Lead { end: top } }
   }
 
   Lead { end: none }

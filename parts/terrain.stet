@@ -39,10 +39,8 @@ pub type Terrain {
 // Where a climb stopped. It isn't settled if it ran out of steps, or if nothing pulled on it.
 pub data Climb { place: List<F64>, is_settled: Bool }
 
-// A top is loose if a nudge from it didn't come back, as on level ground. It's rising too if the
-// ground still slopes there, but too gently to climb in the steps allowed. That happens on a
-// shoulder, and also at the rim of a plateau.
-pub data Top { place: List<F64>, density: F64, is_loose: Bool = false, is_rising: Bool = false }
+// A top is loose if a nudge from it didn't come back, as on level ground.
+pub data Top { place: List<F64>, density: F64, is_loose: Bool = false }
 
 pub fn Terrain.new(take sites: List<Site>, dimensions: Size, circles: [Circle] = []) -> Terrain {
   proved require grid.have_dimensions(sites, dimensions)
@@ -137,7 +135,7 @@ pub fn Terrain.top_from(self, rest: [F64], max_steps: Int) -> Top? {
 }
 
 // Returns a climb that starts near the top and ends at another, higher place, if it finds one.
-// Along the way, it notes whether the top is loose or rising.
+// Along the way, it notes whether the top is loose.
 fn Terrain.escape(self, edit top: Top, max_steps: Int) -> Climb? {
   require top.place.size == @dimensions
 
@@ -160,10 +158,7 @@ fn Terrain.escape(self, edit top: Top, max_steps: Int) -> Climb? {
   // as the slope, so this goes on for as long as a nudge straight uphill would be a gain.
   if not top.is_loose { return none }
   creep = @climb(top.place, max_steps, least_gain / nudge_length)
-  if distance(creep.place, top.place) < nudge_length { return none }
-  if creep.is_settled { return creep }
-  top.is_rising = true
-  none
+  if creep.is_settled and distance(creep.place, top.place) >= nudge_length { creep } else { none }
 }
 
 // Climbs from `direction` times `factor` away from home. Returns none as soon as that comes back.
@@ -207,7 +202,7 @@ fn return_distance(dimensions: Size) -> F64 {
   nudge_length / max(4.0, 2.0 * F64(dimensions).sqrt())
 }
 
-fn along(axis: Size, dimensions: Size) -> List<F64> {
+pub fn along(axis: Size, dimensions: Size) -> List<F64> {
   List.filled_by(dimensions, other => if other == axis { 1.0 } else { 0.0 })
 }
 
