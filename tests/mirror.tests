@@ -1,7 +1,8 @@
 // Mirrored data gets the same peak counts and suggestion, apart from exact ties.
 
-import meanshift { Life, Point, Sweep, sweep }
-import ./samples { line, runs_of, weighted }
+import meanshift { Axis, Life, Point, Sweep, sweep }
+import random
+import ./samples { line, nearly_level, runs_of, weighted }
 
 fn counts(swept: Sweep) -> List<Size> { swept.levels.map(level => level.peaks.size) }
 
@@ -11,4 +12,25 @@ test "a plateau lives as long on either side of a heavy point" {
   expect counts(swept) == [2, 2, 2, 1, 1] and swept.suggested().width == 2.0
   expect swept.levels[0].peaks.map(peak => peak.weight) == [1000, 300]
   expect swept.lives[1] == Life { first_width: 1.0, last_width: 4.0, fate: :merged_into(0) }
+}
+
+fn expect_same_in_mirror(axes: [Axis], points: [Point], widths: [F64]) {
+  mirrored = points.map(point => Point { ..point, position: [7.0 - point.position[0]] })
+  (swept, twin) = (sweep(axes, points, widths), sweep(axes, mirrored, widths))
+  expect counts(twin) == counts(swept) and twin.suggested().width == swept.suggested().width
+}
+
+test "a plateau beside a hill has the same peaks in a mirror" (seed: u32) {
+  set_time_limit(120s)
+  var rng = random.new(seed)
+  points = runs_of([(1, 30 + rng.below(1000)), (rng.below(10), 0), (12 + rng.below(30), 10)])
+  axes: List<Axis> = if rng.below(2) == 0 { line } else { [Axis.wrapping(0.0, 90.0)] }
+  first = [0.5, 1.0, 1.19, 1.5][rng.below(4)]
+  expect_same_in_mirror(axes, points, [first, 3.0 + rng.float() * 3.0, 7.0])
+}
+
+test "nearly level counts have the same peaks in a mirror" (seed: u32) {
+  set_time_limit(120s)
+  var rng = random.new(seed)
+  expect_same_in_mirror(line, nearly_level(edit rng), [1.0, 2.0, 4.0])
 }
