@@ -29,11 +29,17 @@ There are none.
     a sweep with a greatest distance, a near one keeps the far points that it shared a peak with.
 12. A crowd has a peak however nearly level its top is, and ground that leads higher, such as a
     valley or a step, never is one.
+13. At exact detail, mirrored data gets the same peak counts and suggested width, apart from exact
+    ties.
 
 ## Other rules
 - Tops are one peak, at the densest of them, if they're less than half a width apart, or up to a
   width apart with level ground between, directly or through a chain. So a flat ridge is one peak,
-  even in a sweep, and where on it that's reported is arbitrary.
+  even in a sweep.
+- A plateau's peak is at its densest place. If places tie, as they do on even ground, it's the one
+  that's nearest the middle of where its members came to rest. Of those that are equally near, as on
+  a ring, it's the furthest from all the points' center of weight. A place that's over a width from
+  the middle has to be denser by 1 part in 200,000, or it ties.
 - Equal, evenly spaced points are level if they're up to a width apart. Any further, and their
   density ripples, which gives up to a peak for each, on them or between them.
 - Level ground is a peak only if it leads nowhere higher. Otherwise the points on it are unsettled.

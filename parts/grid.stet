@@ -156,6 +156,17 @@ pub fn pool(sites: [Site], dimensions: Size, side: F64?) -> Pools {
   pools
 }
 
+// Returns the sites' center of weight, or none if there are no sites.
+pub fn center_of(sites: [Site], dimensions: Size) -> List<F64>? {
+  proved require have_dimensions(sites, dimensions)
+
+  claim if result is some(place) { place.size == dimensions }
+
+  var center = copy try sites.first()
+  for site in sites[1..] { center.absorb(site) }
+  center.place
+}
+
 fn share_a_pool(a: Site, b: Site, side: F64?) -> Bool {
   require a.place.size == b.place.size
 

@@ -18,8 +18,8 @@ const level_share = 2e-5
 const foot_length = 1.0 / 8.0
 
 // The highest top that a peak's level ground leads to, which is none if the steps ran out on the
-// way there.
-pub data Lead { end: Top? }
+// way there. If that top is on level ground too, `plateau` has the places there that it walked.
+pub data Lead { end: Top?, plateau: List<Top> = [] }
 
 // The footings that a walk crossed, the highest one that it could step up to from them, and the
 // earlier walker with the highest end that it met.
@@ -75,13 +75,13 @@ fn Ground.follow(edit self, terrain: Terrain, walker: Size, peak: Top, max_steps
     walk = @walk(terrain, walker, top, max_steps)
     if walk.met is some(other) {
       end = @leads[other].end else break
-      if walk.exit is none or is_above(end, top) { return Lead { end } }
+      if walk.exit is none or is_above(end, top) { return Lead { end, plateau: walk.plateau } }
     }
 
     exit = walk.exit else {
       densest = walk.plateau.max_by(footing => footing.density) else top
       end = if densest.density > top.density * (1.0 + least_gain) { densest } else { top }
-      return Lead { end: Top { ..end, is_loose: true } }
+      return Lead { end, plateau: walk.plateau }
     }
 
     climb = terrain.climb(exit.place, max_steps)
@@ -173,7 +173,7 @@ pub fn are_on_one_level(terrain: Terrain, a: Top, b: Top) -> Bool {
 // The claims use these terms, which are never compiled.
 
 pub spec fn Lead.has_dimensions(self, dimensions: Int) -> Bool {
-  if @end is some(end) { end.place.size == dimensions }
+  have_dimensions(@plateau, dimensions) and (if @end is some(end) { end.place.size == dimensions })
 }
 
 spec fn Walk.fits(self, terrain: Terrain, peak_count: Int) -> Bool {

@@ -4,6 +4,7 @@ import graph
 import parallel
 import ./grid { Grid, Site }
 import ./grouping { are_below }
+import ./plateaus { Plateau, place_peaks }
 import ./shelves { Lead }
 import ./stones { stride }
 import ./terrain { Terrain, Top, distance, have_dimensions }
@@ -18,8 +19,8 @@ const join_distance = 0.5
 // The peaks, and the index of the one that each start reached.
 pub data Ascent { tops: List<Top>, reached: List<Size?> }
 
-// The distinct tops that climbs reached, and each climb's top.
-data Arrivals { tops: List<Top>, top_of: List<Size?> }
+// The distinct tops that climbs reached, the weight that each received, and each climb's top.
+data Arrivals { tops: List<Top>, weights: List<F64>, top_of: List<Size?> }
 
 pub fn ascend(terrain: Terrain, starts: [Site], max_steps: Int) -> Ascent {
   proved require grid.have_dimensions(starts, terrain.dimensions)
@@ -28,7 +29,7 @@ pub fn ascend(terrain: Terrain, starts: [Site], max_steps: Int) -> Ascent {
 
   // The peaks are found without the weightless starts, which so have no way to change them.
   weighted = arrive(terrain, starts, max_steps, true)
-  ascent = gather(terrain, weighted.tops, max_steps)
+  ascent = gather(terrain, weighted.tops, weighted.weights, max_steps)
   reached = weighted.top_of.map(top => ascent.reached[try top])
   if starts.all(start => start.weight > 0.0) { return Ascent { tops: ascent.tops, reached } }
   weightless = arrive(terrain, starts, max_steps, false)
@@ -45,7 +46,7 @@ pub fn ascend(terrain: Terrain, starts: [Site], max_steps: Int) -> Ascent {
 fn arrive(terrain: Terrain, starts: [Site], max_steps: Int, has_weight: Bool) -> Arrivals {
   proved require grid.have_dimensions(starts, terrain.dimensions)
 
-  claim have_dimensions(result.tops, terrain.dimensions)
+  claim have_dimensions(result.tops, terrain.dimensions) and result.weights.size == result.tops.size
   claim result.top_of.size == starts.size and are_below(result.top_of, result.tops.size)
 
   (rests, rest_of) = compact(parallel.map(starts, start => {
@@ -55,12 +56,17 @@ fn arrive(terrain: Terrain, starts: [Site], max_steps: Int, has_weight: Bool) ->
   pools = grid.pool(rests, terrain.dimensions, resting_cell)
   (tops, top_of) =
     compact(parallel.map(pools.sites, rest => terrain.top_from(rest.place, max_steps)))
-  Arrivals { tops, top_of: rest_of.map(rest => top_of[pools.pool_of[try rest]]) }
+  var weights = List.filled(tops.size, 0.0)
+  for pool, site in pools.sites {
+    if top_of[pool] is some(top) { weights[top] = site.weight }
+  }
+
+  Arrivals { tops, weights, top_of: rest_of.map(rest => top_of[pools.pool_of[try rest]]) }
 }
 
 // Works out the peaks, and which of them each of the tops belongs to.
-fn gather(terrain: Terrain, tops: [Top], max_steps: Int) -> Ascent {
-  proved require have_dimensions(tops, terrain.dimensions)
+fn gather(terrain: Terrain, tops: [Top], weights: [F64], max_steps: Int) -> Ascent {
+  proved require have_dimensions(tops, terrain.dimensions), weights.size == tops.size
 
   claim result.fits(terrain, tops.size)
 
@@ -70,7 +76,21 @@ fn gather(terrain: Terrain, tops: [Top], max_steps: Int) -> Ascent {
 
   (ends, end_of) = compact(drop_shelves(terrain, joined, leads))
   (peaks, peak_of) = join_close(terrain, ends)
-  Ascent { tops: peaks, reached: joined_of.map(index => some(peak_of[try end_of[index]])) }
+  reached = joined_of.map(index => some(peak_of[try end_of[index]]))
+  var plateaus = List.filled(peaks.size, Plateau {})
+  for index, lead in leads {
+    invariant every plateau in plateaus { plateau.has_dimensions(terrain.dimensions) }
+
+    if end_of[index] is some(end) { plateaus[peak_of[end]].footings.extend(lead.plateau) }
+  }
+
+  for index, top in tops {
+    invariant every plateau in plateaus { plateau.has_dimensions(terrain.dimensions) }
+
+    if reached[index] is some(peak) { plateaus[peak].arrivals.push((top, weights[index])) }
+  }
+
+  Ascent { tops: place_peaks(terrain, peaks, plateaus, max_steps), reached }
 }
 
 // Returns where each peak leads, or none if it's a shelf below another. If no other peak is up
@@ -119,7 +139,7 @@ fn attach(terrain: Terrain, tops: [Top], others: [Top], found: Ascent, max_steps
 
   // Gathering these along with the peaks shows which of them share a plateau with one.
   both = found.tops + lone
-  again = gather(terrain, both, max_steps)
+  again = gather(terrain, both, List.filled(both.size, 1.0), max_steps)
   var renumbered = List<Size?>.filled(again.tops.size, none)
   for peak in 0..found.tops.size {
     if again.reached[peak] is some(same) { renumbered[same] = peak }

@@ -145,13 +145,24 @@ fn Terrain.escape(self, edit top: Top, max_steps: Int) -> Climb? {
   if @is_sharp(top.place) { return none }
   onward = @shift_at(top.place)
 
-  // Any one direction could run along the floor of a valley, so every axis is tried.
-  for direction in [onward] + List.filled_by(@dimensions, axis => along(axis, @dimensions)) {
+  // Any one direction could run along the floor of a valley, so every axis is tried. A narrow bump
+  // has to be passed over whichever way it faces, so a nudge goes both ways wherever there may be
+  // one. That's along the way that the climb came in, which is the flattest, and all around a loose
+  // top.
+  axes = List.filled_by(@dimensions, axis => along(axis, @dimensions))
+  for index, direction in [onward] + axes {
     length = math.dot(direction, direction).sqrt()
     if length == 0.0 { continue }
-    probe = @probe(top.place, direction, nudge_length / length, max_steps) else continue
-    if @density(probe.place) > top.density * (1.0 + least_gain) { return probe }
-    top.is_loose = true
+    for side in [1.0, -1.0] {
+      if @probe(top.place, direction, side * nudge_length / length, max_steps) is some(probe) {
+        density = @density(probe.place)
+        if density > top.density * (1.0 + least_gain) { return probe }
+        top.is_loose = true
+        if density > top.density * (1.0 - least_gain) { break }
+      }
+
+      if index > 0 and not top.is_loose { break }
+    }
   }
 
   // Every nudge can miss a slope that's too gentle to keep a climb going. A step is about as long
