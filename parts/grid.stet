@@ -99,12 +99,12 @@ fn trim(span: Span, column: [F64], x: F64, radius: F64) -> Span {
   // Rounding can take the gap just past the radius.
   slack = max(squared(radius) - span.squared_gap, 0.0).sqrt()
   first_cell = cell_of(x - slack, cell_side)
-  last_cell = cell_of(x + slack, cell_side)
+  next_cell = cell_after(cell_of(x + slack, cell_side))
   values = column[span.start..span.end]
   Span {
     ..span,
-    start: span.start + values.partition_point(value => cell_of(value, cell_side) < first_cell),
-    end: span.start + values.partition_point(value => cell_of(value, cell_side) <= last_cell),
+    start: span.start + values.partition_point(value => value / cell_side < first_cell),
+    end: span.start + values.partition_point(value => value / cell_side < next_cell),
   }
 }
 
@@ -120,7 +120,8 @@ fn split_by_cell(span: Span, column: [F64], x: F64, edit parts: List<Span>) {
 
     cell = cell_of(column[start], cell_side)
     later = column[start + 1..span.end]
-    end = start + 1 + later.partition_point(value => cell_of(value, cell_side) <= cell)
+    next_cell = cell_after(cell)
+    end = start + 1 + later.partition_point(value => value / cell_side < next_cell)
     gap = max(max(cell * cell_side - x, x - (cell + 1.0) * cell_side), 0.0)
     parts.push(Span { start, end, squared_gap: span.squared_gap + squared(gap) })
     start = end
@@ -228,6 +229,12 @@ fn comes_before(a: Site, b: Site, side: F64) -> Bool {
 
 // A cell's number stays a float, since a far outlier's may not fit in an Int.
 fn cell_of(x: F64, side: F64) -> F64 { (x / side).floor() }
+
+// A search compares values with this, which spares it a `floor` for each. Far from 0, adding 1 is
+// lost to rounding, and the next float is the next cell.
+fn cell_after(cell: F64) -> F64 {
+  if cell.abs() < 1e15 { cell + 1.0 } else { cell.nextafter(F64.infinity()).ceil() }
+}
 
 fn squared(x: F64) -> F64 { x * x }
 

@@ -10,7 +10,7 @@ const sounding_gap = 1.0 / 32.0
 const most_halvings = 10
 
 // The density is smooth, so a stretch that's shorter than `smooth_length` can't hide a dip if its
-// ends and its middle are much closer to each other than to the floor.
+// ends and its middle differ little, for its length and their height above the floor.
 pub data Search { floor: F64, smooth_length: F64, max_steps: Int }
 
 pub fn Search.finds_way(
@@ -29,7 +29,8 @@ pub fn Search.finds_way(
   middle = @pass_between(terrain, a, b) else return false
   lowest = min(middle.density, min(a.density, b.density))
   highest = max(middle.density, max(a.density, b.density))
-  if length < @smooth_length and 2.0 * (highest - lowest) <= lowest - @floor { return true }
+  share = length / @smooth_length
+  if share < 1.0 and 2.0 * share * share * (highest - lowest) <= lowest - @floor { return true }
 
   // allow(deep-input): `halvings` starts at 10, and is one less at each level.
   @finds_way(terrain, a, middle, halvings - 1) and @finds_way(terrain, middle, b, halvings - 1)
