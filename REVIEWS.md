@@ -1,5 +1,8 @@
 # Reviews
 
+All six bugs below have since been mended, and are now tests. A plateau's peak is now in its middle,
+and the owner has decided that a greatest distance may not split a group.
+
 ## 2027-01-08, at 441e932
 I called the package from a program that isn't committed. I tried:
 - About 120,000 small sweeps of whole-number points, with ties, wrapping axes and weights from 0 to a
