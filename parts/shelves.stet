@@ -51,8 +51,6 @@ pub fn survey(terrain: Terrain, peaks: [Top], max_steps: Int) -> List<Lead>? {
   // densest walk first, and so never take a lower one's word for where they lead.
   order = List<Size>.filled_by(peaks.size, index => index).sorted_by(index => -peaks[index].density)
   for walker in order {
-    invariant ground.fits(terrain) and ground.leads.size == peaks.size
-
     if is_dome[walker] { continue }
     lead = ground.follow(terrain, walker, peaks[walker], max_steps)
     ground.leads[walker] = lead
@@ -70,8 +68,6 @@ fn Ground.follow(edit self, terrain: Terrain, walker: Size, peak: Top, max_steps
 
   var top = peak
   for _ in 0..max_steps {
-    invariant @fits(terrain) and @leads.size == old @leads.size
-
     walk = @walk(terrain, walker, top, max_steps)
     if walk.met is some(other) {
       end = @leads[other].end else break
@@ -103,20 +99,16 @@ fn Ground.walk(edit self, terrain: Terrain, walker: Size, top: Top, max_steps: I
   var walk = Walk {}, wave: List<Top> = [top]
   while not wave.is_empty() {
     invariant @fits(terrain) and @leads.size == old @leads.size and walk.fits(terrain, @leads.size)
-    invariant have_dimensions(wave, terrain.dimensions)
     decreases wave.size + @uncrossed()
 
     spec left = @uncrossed()
     near_each = @stones.around(terrain, wave, radius, max_steps)
     var next_wave = List<Top>()
     for index, from in wave {
-      invariant @fits(terrain) and @leads.size == old @leads.size
       invariant walk.fits(terrain, @leads.size) and have_dimensions(next_wave, terrain.dimensions)
       invariant next_wave.size + @uncrossed() == left
 
       for stone in near_each[index] {
-        invariant @fits(terrain) and @leads.size == old @leads.size
-        invariant walk.fits(terrain, @leads.size) and have_dimensions(next_wave, terrain.dimensions)
         invariant next_wave.size + @uncrossed() == left
 
         to = @stones.footings[stone]

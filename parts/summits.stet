@@ -79,8 +79,6 @@ fn gather(terrain: Terrain, tops: [Top], weights: [F64], max_steps: Int) -> Asce
   reached = joined_of.map(index => some(peak_of[try end_of[index]]))
   var plateaus = List.filled(peaks.size, Plateau {})
   for index, lead in leads {
-    invariant every plateau in plateaus { plateau.has_dimensions(terrain.dimensions) }
-
     if end_of[index] is some(end) { plateaus[peak_of[end]].footings.extend(lead.plateau) }
   }
 
