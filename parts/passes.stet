@@ -13,27 +13,36 @@ const most_halvings = 10
 // ends and its middle differ little, for its length and their height above the floor.
 pub data Search { floor: F64, smooth_length: F64, max_steps: Int }
 
-pub fn Search.finds_way(
-  self,
-  terrain: Terrain,
-  a: Top,
-  b: Top,
-  halvings: Size = most_halvings,
-) -> Bool {
-  require a.place.size == terrain.dimensions, b.place.size == terrain.dimensions
-  decreases halvings
+pub fn Search.finds_way(self, terrain: Terrain, from: Top, to: Top) -> Bool {
+  require from.place.size == terrain.dimensions, to.place.size == terrain.dimensions
 
-  length = distance(a.place, b.place)
-  if length < sounding_gap { return true }
-  if halvings == 0 { return false }
-  middle = @pass_between(terrain, a, b) else return false
-  lowest = min(middle.density, min(a.density, b.density))
-  highest = max(middle.density, max(a.density, b.density))
+  var stretches: List<(Top, Top)> = [(from, to)]
+  for _ in 0..most_halvings {
+    invariant have_dimensions(stretches, terrain.dimensions)
+
+    var halves = List<(Top, Top)>()
+    for (a, b) in stretches {
+      invariant have_dimensions(halves, terrain.dimensions)
+
+      length = distance(a.place, b.place)
+      if length < sounding_gap { continue }
+      middle = @pass_between(terrain, a, b) else return false
+      if @is_smooth(length, a.density, middle.density, b.density) { continue }
+      halves.push((a, middle))
+      halves.push((middle, b))
+    }
+
+    if halves.is_empty() { return true }
+    stretches = halves
+  }
+
+  false
+}
+
+fn Search.is_smooth(self, length: F64, start: F64, middle: F64, end: F64) -> Bool {
+  (lowest, highest) = (min(middle, min(start, end)), max(middle, max(start, end)))
   share = length / @smooth_length
-  if share < 1.0 and 2.0 * share * share * (highest - lowest) <= lowest - @floor { return true }
-
-  // allow(deep-input): `halvings` starts at 10, and is one less at each level.
-  @finds_way(terrain, a, middle, halvings - 1) and @finds_way(terrain, middle, b, halvings - 1)
+  share < 1.0 and 2.0 * share * share * (highest - lowest) <= lowest - @floor
 }
 
 // Returns a place halfway between two tops that isn't below the floor. It may be off to one side,
@@ -58,4 +67,10 @@ fn Search.pass_between(self, terrain: Terrain, a: Top, b: Top) -> Top? {
   }
 
   none
+}
+
+spec fn have_dimensions(stretches: [(Top, Top)], dimensions: Int) -> Bool {
+  every stretch in stretches {
+    stretch.0.place.size == dimensions and stretch.1.place.size == dimensions
+  }
 }

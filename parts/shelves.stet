@@ -93,6 +93,7 @@ fn Ground.follow(edit self, terrain: Terrain, walker: Size, peak: Top, max_steps
 fn Ground.walk(edit self, terrain: Terrain, walker: Size, top: Top, max_steps: Int) -> Walk {
   proved require @fits(terrain), walker < @leads.size, top.place.size == terrain.dimensions
 
+  claim terminates
   claim @fits(terrain) and @leads.size == old @leads.size and result.fits(terrain, @leads.size)
 
   radius = @stones.search_radius(top.place)

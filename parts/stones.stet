@@ -75,12 +75,12 @@ pub fn Stones.around(
   }
 
   near_each = parallel.map(tops, top => @nearby.neighbors(top.place, radius))
-  var untried = List<Size>()
-  for near in near_each {
+  var untried = List<Untried>()
+  for batch, near in near_each {
     for stone in near {
       if @leaders[stone] is not none { continue }
       @leaders[stone] = stone
-      untried.push(stone)
+      untried.push(Untried { stone, batch })
     }
   }
 
@@ -88,29 +88,41 @@ pub fn Stones.around(
   near_each.map(near => near.filter_map(stone => @leaders[stone]))
 }
 
-fn Stones.find_footings(edit self, terrain: Terrain, stones: [Size], max_steps: Int) {
-  proved require terrain.dimensions == @dimensions, every stone in stones { stone < @footings.size }
+// A stone, and the index of the top that it was found beside.
+data Untried { stone: Size, batch: Size }
+
+fn Stones.find_footings(edit self, terrain: Terrain, untried: [Untried], max_steps: Int) {
+  proved require terrain.dimensions == @dimensions
+  proved require every item in untried { item.stone < @footings.size }
 
   claim @dimensions == old @dimensions and @footings.size == old @footings.size
 
-  first_steps = parallel.map(stones, stone => terrain.climb(@sites[stone].place, 1))
-  met = Grid.new(first_steps.map(step => Site { place: step.place, weight: 0.0 }), @dimensions)
-  var leading = List<Size>(), is_led = List.filled(stones.size, false)
-  for index, step in first_steps {
-    if is_led[index] { continue }
-    leading.push(index)
-    for other in met.neighbors(step.place, meeting_distance) {
-      if other <= index or is_led[other] { continue }
-      is_led[other] = true
-      @leaders[stones[other]] = stones[index]
+  first_steps = parallel.map(untried, item => terrain.climb(@sites[item.stone].place, 1))
+
+  // Only the climbs of one batch are compared, so that a long wave doesn't take quadratic time.
+  var leading = List<Size>(), rivals = List<Size>()
+  for index, item in untried {
+    if index > 0 and untried[index - 1].batch != item.batch { rivals.clear() }
+    var leader = index
+    for rival in rivals {
+      if distance(first_steps[rival].place, first_steps[index].place) < meeting_distance {
+        leader = rival
+        break
+      }
+    }
+
+    @leaders[item.stone] = untried[leader].stone
+    if leader == index {
+      leading.push(index)
+      rivals.push(index)
     }
   }
 
   ends = parallel.map(leading, index => {
-    climb_on(terrain, @sites[stones[index]].place, first_steps[index], max_steps)
+    climb_on(terrain, @sites[untried[index].stone].place, first_steps[index], max_steps)
   })
 
-  for order, end in take ends { @footings[stones[leading[order]]] = end }
+  for order, end in take ends { @footings[untried[leading[order]].stone] = end }
 }
 
 fn climb_on(terrain: Terrain, stone: [F64], take climb: Climb, max_steps: Int) -> Top {
