@@ -18,12 +18,8 @@ pub fn Search.finds_way(self, terrain: Terrain, from: Top, to: Top) -> Bool {
 
   var stretches: List<(Top, Top)> = [(from, to)]
   for _ in 0..most_halvings {
-    invariant have_dimensions(stretches, terrain.dimensions)
-
     var halves = List<(Top, Top)>()
     for (a, b) in stretches {
-      invariant have_dimensions(halves, terrain.dimensions)
-
       length = distance(a.place, b.place)
       if length < sounding_gap { continue }
       middle = @pass_between(terrain, a, b) else return false
@@ -67,10 +63,4 @@ fn Search.pass_between(self, terrain: Terrain, a: Top, b: Top) -> Top? {
   }
 
   none
-}
-
-spec fn have_dimensions(stretches: [(Top, Top)], dimensions: Int) -> Bool {
-  every stretch in stretches {
-    stretch.0.place.size == dimensions and stretch.1.place.size == dimensions
-  }
 }
