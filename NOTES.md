@@ -1,8 +1,5 @@
 # Notes
 
-## Open questions
-There are none.
-
 ## Rules that must always hold
 1. Every point ends at exactly one peak or is listed once as unsettled. A slight peak's members are
    unsettled.
@@ -10,75 +7,65 @@ There are none.
    points together weigh what went in.
 3. Values just either side of a wraparound count as close.
 4. A peak is a place where the density is highest locally, and its members are the points that climb
-   there, apart from those that rule 9 leaves out. The grid never hides a neighbor.
+   there, apart from those that rule 8 leaves out. The grid never hides a neighbor. A crowd has a
+   peak however nearly level its top is, and ground that leads higher, such as a valley, a step or a
+   floor, never is one.
+   - Ground is level with a top while its density is within 1 part in 50,000 of it. It leads higher if
+     there's a way to ground above that which never dips below it, and then its points are unsettled.
+     But in a sweep, if no other peak has reached the top up there, its peak moves there with them.
+   - A top isn't level if one step takes back at least 1/1000 of a nudge in every direction. That's
+     more than level ground's ripple can, so it's a peak however slight the dip beyond it.
 5. As the width grows, points that share a peak stay together, even if it's slight. A peak's range is
    exactly the tested widths at which it's among the peaks.
-6. The suggested width comes from the longest tested run with an unchanged peak count. A run with no
-   peaks never wins, unless no width has a peak.
-7. Bars never change what's found. At every width, the peaks and slight peaks together are exactly
-   the peaks found without bars, and a peak is slight just if it misses a bar.
-8. New bars on a finished answer give exactly what they'd have given from the start, with the same
-   greatest distance.
-9. A point that ends further from its peak than the greatest distance is unsettled, and one exactly
-   that far stays. The only exception is for rule 5: a far point stays if it shared a peak at an
-   earlier width with a point that's near enough now. A peak with no members left isn't listed, even
-   as slight. Bars, lives and the suggestion go by the peaks that remain, and what they then weigh.
-10. The greatest distance never changes the climbing, so it never moves a peak or changes its density.
-    Points that are left out still pull, and in a sweep they move on with the peak that they reached.
-11. Points of weight 0 never change how the other points are grouped. The only exception is that, in
-    a sweep with a greatest distance, a near one keeps the far points that it shared a peak with.
-12. A crowd has a peak however nearly level its top is, and ground that leads higher, such as a
-    valley or a step, never is one.
-13. At exact detail, mirrored data gets the same peak counts and suggested width, apart from exact
+6. The suggested width is the middle one (the lower of two) of the longest tested run with an
+   unchanged peak count. A run with no peaks never wins, unless no width has a peak.
+7. Bars only sort what's found. At every width, the peaks and slight peaks together are exactly the
+   peaks found without bars, and a peak is slight just if it misses a bar. New bars on a finished
+   answer give exactly what they'd have given from the start, with the same greatest distance.
+8. A greatest distance only takes members out of peaks, and never moves a peak or changes its density.
+   - A point that ends further than that from its peak is unsettled, and one exactly that far stays.
+     The only exception is for rule 5: a far point stays if it shared a peak at an earlier width with
+     a point that's near enough now.
+   - Points that are left out still pull, and in a sweep they move on with the peak that they reached.
+   - A peak with no members left isn't listed, even as slight. Bars, lives and the suggestion go by
+     the peaks that remain, and what they then weigh.
+9. Points of weight 0 never change how the other points are grouped. The only exception is that, in
+   a sweep with a greatest distance, a near one keeps the far points that it shared a peak with.
+10. At exact detail, mirrored data gets the same peak counts and suggested width, apart from exact
     ties.
 
 ## Other rules
-- Tops are one peak, at the densest of them, if they're less than half a width apart, or up to a
-  width apart with level ground between, directly or through a chain. So a flat ridge is one peak,
-  even in a sweep.
-- A plateau's peak is at its densest place. If places tie, as they do on even ground, it's the one
-  that's nearest the middle of where its members came to rest. Of those that are equally near, as on
-  a ring, it's the furthest from all the points' center of weight. A place that's over a width from
-  the middle has to be denser by 1 part in 200,000, or it ties.
-- Equal, evenly spaced points are level if they're up to a width apart. Any further, and their
-  density ripples, which gives up to a peak for each, on them or between them.
-- Level ground is a peak only if it leads nowhere higher. Otherwise the points on it are unsettled.
-  Ground is level with a top while its density is within 1 part in 50,000 of it, and it leads higher
-  if there's a way to ground above that which never dips below it.
-- A top that bends down more than level ground's ripple can is a peak, however slight the dip beyond
-  it. That's when one step takes back at least 1/1000 of a nudge in every direction.
-- In a sweep, level ground may lead up to a top that no other peak has reached. Then its peak moves
-  there, and its points stay members.
-- Equally heavy peaks come in an order that depends on their positions, and not on the input's order.
-- On a straight axis, a peak is never outside the range of the points.
-- Values far from 0, such as timestamps, group as they would near it. But if one axis's values span
-  over about 1e12 widths, rounding can give false peaks among those that are furthest from 0.
-- A point of weight 0 with no weight in reach is unsettled. One that reaches a top that no point with
-  weight does joins the peak beside it, or else makes a peak of weight 0. That counts as a peak for
-  the suggestion.
-- A call fails with `out_of_scale` if a value is over 1e300 widths from 0, if a wrapping axis is over
-  1e12 widths around or under 1e-300, or if a unit times the width overflows or underflows.
 - A point that comes to rest in a valley, on a saddle or on a level shoulder is nudged by 1/32 of a
   width, and climbs on if that leads higher. A bump that's narrower than that may be passed over,
   and a very flat top is only located that closely.
-- Distance on a wrapping axis is the chord across its circle. That's within 3% of the way around for
-  values up to an eighth of a turn apart, and 64% of it for opposite ones.
-- A peak's share is its density divided by the greatest at its width. Slight peaks count toward
-  that, but peaks of weight 0 don't, because of rule 11. The share is compared with the bar as it
-  stands, so 7 in 100 clears 0.07, but of two crowds whose densities differ only by rounding, just
-  one clears a share of 1.
-- The greatest distance is compared, with no tolerance, with the distance to the position that's
-  reported for the peak. On a wrapping axis that's the chord too.
-- Bad input is refused in this order: the least weight, the least share, the greatest distance, and
-  then the rest.
-- New bars on one level of a sweep treat it as a single width, so its ids no longer name lives.
-- A run's length is its number of tested widths. The narrowest of equally long runs wins, and its
-  middle width is suggested (the lower of two).
+- Tops are one peak if they're less than half a width apart, or up to a width apart with level ground
+  between, directly or through a chain. So a flat ridge is one peak, even in a sweep. The peak is at
+  the densest place.
+  - If places on a plateau tie, it's the one that's nearest the middle of where its members came to
+    rest. Of those that are equally near, as on a ring, it's the furthest from all the points' center
+    of weight.
+  - A place that's over a width from the middle has to be denser by 1 part in 200,000, or it ties.
+- Equal, evenly spaced points are level if they're up to a width apart. Any further, and their
+  density ripples, which gives up to a peak for each, on them or between them.
+- On a straight axis, a peak is never outside the range of the points.
+- Equally heavy peaks come in an order that depends on their positions, and not on the input's order.
+- A point of weight 0 with no weight in reach is unsettled. One that reaches a top that no point with
+  weight does joins the peak beside it, or else makes a peak of weight 0.
+- A peak's share is compared with the bar as it stands, so 7 in 100 clears 0.07, but of two crowds
+  whose densities differ only by rounding, just one clears a share of 1.
 - When peaks merge, the heaviest of those that cleared the bars lives on, or the one that was listed
   first if they tie.
-- A peak that turns slight in a sweep ends as unsettled, but climbs on. If its members clear the bars
-  again without joining a living peak, that's a new life.
-- A peak whose members are all left out at the next width ends as unsettled, even if other points are
-  members of the peak that they reached. A peak that only such points form has a new life.
-- A peak that fails to settle in a sweep ends there. Its members try again at the next width, together
-  and from where it last was, and a peak that only they form has a new id.
+- A peak's life ends as unsettled if, at the next width, it turns slight, fails to settle or has all
+  its members left out. That holds even if other points are members of the peak that they reached.
+  Its members climb on together, from where it last was if it failed to settle. A peak that they
+  later form has a new life, unless they join a living one.
+- Bad input is refused in this order: the least weight, the least share, the greatest distance, and
+  then the rest.
+- A call fails with `out_of_scale` if a value is over 1e300 widths from 0, if a wrapping axis is over
+  1e12 widths around or under 1e-300, or if a unit times the width overflows or underflows.
+- Values far from 0, such as timestamps, group as they would near it. But if one axis's values span
+  over about 1e12 widths, rounding can give false peaks among those that are furthest from 0.
+- Distance on a wrapping axis is the chord across its circle. That's within 3% of the way around for
+  values up to an eighth of a turn apart, and 64% of it for opposite ones.
+- The greatest distance is compared, with no tolerance, with the distance to the position that's
+  reported for the peak. On a wrapping axis that's the chord too.
