@@ -73,6 +73,15 @@ test "a sweep refuses a bar outside its range too" {
   expect sweep(line, [], [1.0], barred(least_share: share)) fails :bad_least_share(_)
 }
 
+test "a bad least weight is refused first, and then a bad least share" {
+  all_bad = Options { ..barred(-1, 2.0), greatest_distance: 0.0 }
+  expect find_peaks(line, [], 0.0, all_bad) fails :bad_least_weight(-1)
+  expect find_peaks(line, [], 0.0, Options {
+    ..all_bad,
+    bars: Bars { least_share: 2.0 },
+  }) fails :bad_least_share(_)
+}
+
 test "a refusal says which bar is wrong" {
   expect "{Problem.bad_least_weight(-1)}" == "the least weight has to be 0 or more, which -1 isn't"
   expect "{Problem.bad_least_share(1.5)}"

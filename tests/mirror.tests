@@ -35,6 +35,22 @@ test "nearly level counts have the same peaks in a mirror" (seed: u32) {
   expect_same_in_mirror(line, nearly_level(edit rng), [1.0, 2.0, 4.0])
 }
 
+test "a table's busy block has its peak in the middle, and so does its mirror image" {
+  (is_mirrored, middle) = each((false, 9.5), (true, 13.5))
+  points = List.filled_by(24 * 7, index => {
+    (hour, day) = (index % 24, index / 24)
+    Point {
+      position: [F64(if is_mirrored { 23 - hour } else { hour }), F64(day)],
+      weight: if 8 <= hour <= 11 and 1 <= day <= 3 { 10 } else { 1 },
+    }
+  })
+
+  found = find_peaks([Axis.wrapping(0.0, 24.0), Axis.wrapping(0.0, 7.0)], points, 1.0)
+  expect found.peaks.map(peak => peak.position.map(x => x.round_to(1))) == [[middle, 2.0]]
+  expect found.peaks[0].members.count(member => points[member].weight == 10) == 12
+  expect found.peaks[0].weight == 178
+}
+
 test "a plateau's peak is in its middle, with or without ripple" {
   found = find_peaks(line, runs_of([(61, 1)]), each(1.0, 1.19, 1.5, 3.0, 6.0))
   expect found.peaks.size == 1 and found.peaks[0].position[0].is_near(30.0, 0.5)

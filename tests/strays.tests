@@ -52,6 +52,16 @@ test "the greatest distance reaches across a wraparound" {
   expect members(find_peaks([Axis.wrapping(0.0, 24.0)], points, 1.0, up_to(1.0))) == [[0, 1]]
 }
 
+test "on a wrapping axis, the greatest distance is a chord" {
+  // The chord between opposite hours is 7.64.
+  (clock, points) = ([Axis.wrapping(0.0, 24.0)], weighted([(0.0, 100), (12.0, 1)]))
+  expect spots(find_peaks(clock, points, 30.0)) == [0.0]
+  expect members(find_peaks(clock, points, 30.0, up_to(8.0))) == [[0, 1]]
+
+  tight = find_peaks(clock, points, 30.0, up_to(7.5))
+  expect members(tight) == [[0]] and tight.unsettled == [1]
+}
+
 test "the greatest distance is in the axes' units, and over all of them at once" {
   points = [(0.0, 0.0, 100), (8.0, 0.0, 1), (0.0, 1.5, 1), (8.0, 0.8, 1)].map(((x, y, weight)) => {
     Point { position: [x, y], weight }
@@ -74,6 +84,19 @@ test "a point that's exactly at the greatest distance stays, at any width" {
   width = 2.0 + F64(each(0..50)) / 7.0
   expect members(find_peaks(plane, points, width, up_to(5.0))) == [[0, 1]]
   expect members(find_peaks(plane, points, width, up_to(5.0 - 1e-15))) == [[0]]
+}
+
+test "the greatest distance is measured to the reported peak, which can be slightly off" {
+  expect members(find_peaks(line, at([0.0, 1.0]), 1.0, up_to(0.5))) == [[0]]
+}
+
+test "a greatest distance cuts a plateau evenly on both sides" {
+  points = at(List.filled_by(61, index => F64(480 + index)))
+  expect spots(find_peaks(line, points, 3.0)) == [510.0]
+  expect members(find_peaks(line, points, 3.0, up_to(35.0))) == [List.filled_by(61, index => index)]
+
+  cut = find_peaks(line, points, 3.0, up_to(20.5))
+  expect members(cut) == [List.filled_by(41, index => 10 + index)] and cut.unsettled.size == 20
 }
 
 test "what's left out doesn't decide the order of equally heavy peaks" {

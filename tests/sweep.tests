@@ -1,7 +1,7 @@
 import meanshift {
   Axis, Detail, Life, Options, Point, Run, Sweep, find_peaks, sweep, widths_between,
 }
-import ./samples { at, clumps, line, members, plane, weighted }
+import ./samples { at, clumps, line, members, plane, spots, weighted }
 
 test "near peaks merge before far ones, and the heavier lives on" {
   swept = sweep(line, weighted([(0.0, 1), (2.0, 2), (20.0, 4)]), [0.25, 0.5, 2.0, 4.0, 16.0])
@@ -13,6 +13,13 @@ test "near peaks merge before far ones, and the heavier lives on" {
     Life { first_width: 0.25, last_width: 4.0, fate: :merged_into(0) },
     Life { first_width: 0.25, last_width: 0.5, fate: :merged_into(1) },
   ]
+}
+
+test "of equally heavy peaks, the one that's listed first lives on" {
+  swept = sweep(line, weighted([(4.0, 3), (0.0, 3)]), [1.0, 4.0])
+  expect swept.levels.map(spots) == [[0.0, 4.0], [2.0]]
+  expect swept.levels.map(level => level.peaks.map(peak => peak.id)) == [[0, 1], [0]]
+  expect swept.lives.map(life => life.fate) == [:survived, :merged_into(0)]
 }
 
 test "a peak keeps its id when it overtakes another" {

@@ -92,12 +92,33 @@ test "a weightless point on a plateau is a member of its peak, however far from 
   expect swept.levels.map(level => (level.peaks.size, level.unsettled)) == [(1, [60, 61]), (1, [])]
 }
 
+// At the radii in these tests, three points have a fourth top between them, at the origin.
+fn triangle(radius: F64) -> List<Point> {
+  [0.0, 120.0, 240.0].map(degrees => {
+    Point { position: [radius * degrees.to_radians().cos(), radius * degrees.to_radians().sin()] }
+  })
+}
+
 test "a weightless point that reaches a top of its own makes a peak of weight 0" {
-  // Three points that are this far apart have a fourth top between them.
-  points = [0.0, 120.0, 240.0].map(degrees => {
-    Point { position: [1.31 * degrees.to_radians().cos(), 1.31 * degrees.to_radians().sin()] }
+  found = find_peaks(plane, triangle(1.31) + [bin(0, 0, 0)], 1.0)
+  expect found.peaks.map(peak => peak.weight) == [1, 1, 1, 0]
+}
+
+test "a peak of weight 0 is slight under any least weight above 0" {
+  options = Options { bars: Bars { least_weight: 1 } }
+  found = find_peaks(plane, triangle(1.31) + [bin(0, 0, 0)], 1.0, options)
+  expect found.peaks.size == 3
+  expect found.slight_peaks.map(peak => (peak.weight, peak.rank)) == [(0, 3)]
+  expect found.unsettled == [3] and found.unsettled_weight == 0
+}
+
+test "weightless points on a ridge of their own share a peak in their middle" {
+  rows = List.filled_by(40, step => F64(step) / 2.0).flat_map(x => {
+    triangle(1.27).map(point => Point { position: [x] + point.position })
   })
 
-  found = find_peaks(plane, points + [bin(0, 0, 0)], 1.0)
-  expect found.peaks.map(peak => peak.weight) == [1, 1, 1, 0]
+  weightless = [6.0, 7.0, 8.0].map(x => Point { position: [x, 0.0, 0.0], weight: 0 })
+  found = find_peaks(List.filled(3, Axis.straight()), rows + weightless, 1.0)
+  expect found.peaks.map(peak => peak.weight) == [40, 40, 40, 0]
+  expect found.peaks[3].members == [120, 121, 122] and found.peaks[3].position[0].is_near(7.0, 0.01)
 }

@@ -84,6 +84,12 @@ test "a width far beyond the cycle gives the circular mean" {
   expect spots(find_peaks(hours, at([22.0, 4.0]), each(30.0, 1e3, 1e200))) == [1.0]
 }
 
+test "nearly opposite values merge later than they would on a line" {
+  (width, places) = each((8.0, [1.8, 9.2][..]), (12.0, [5.5][..]))
+  found = find_peaks(hours, at([0.0, 11.0]), width)
+  expect found.peaks.map(peak => peak.position[0].round_to(1)).sorted() == places
+}
+
 test "opposite values whose pulls cancel still settle" {
   found = find_peaks(hours, weighted([(6.0, 1), (18.0, 1), (0.0, 1), (12.0, 1)]), each(50.0, 1e20))
   expect members(found) == [[0, 1, 2, 3]]
