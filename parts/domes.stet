@@ -3,7 +3,8 @@
 // A nudge is slow to come back on both, so this measures how the ground curves. The bend in a
 // direction is the share of a nudge that way that one step takes back.
 
-import ./terrain { Terrain, Top, along, distance, moved, offset, settled_step }
+import ./terrain { Terrain, Top, settled_step }
+import ./vectors { along, distance, moved, offset }
 
 // The ripple of equal sites that are up to a width apart bends by up to 7e-4, beside their edge.
 const least_bend = 1e-3

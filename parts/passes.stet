@@ -1,7 +1,8 @@
 // Looks for a way from one top to another that never dips below a floor.
 
 import math
-import ./terrain { Terrain, Top, distance, moved, offset, settled_step }
+import ./terrain { Terrain, Top, settled_step }
+import ./vectors { distance, moved, offset }
 
 // No dip fits between two places that are this close.
 const sounding_gap = 1.0 / 32.0

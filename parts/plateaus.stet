@@ -7,7 +7,8 @@ import parallel
 import ./grid { Site }
 import ./shelves
 import ./stones { stride }
-import ./terrain { Terrain, Top, distance, have_dimensions, moved, offset }
+import ./terrain { Terrain, Top, have_dimensions }
+import ./vectors { distance, moved, offset }
 
 // Densities that differ by no more than this share are equal, apart from rounding.
 const tie_share = 1e-9

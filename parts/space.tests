@@ -1,5 +1,5 @@
 import random
-import ./terrain
+import ./vectors
 
 test "a distance is in the axes' units" {
   axes = [Axis.straight(10.0), Axis.straight(0.5)]
@@ -38,6 +38,6 @@ test "a distance is what a climb measures, times the width" (seed: u32) {
   b = List.filled_by(3, _ => rng.normal() * 20.0)
   width = 0.1 + rng.float() * 5.0
   scaled = Space.new(axes, [Point { position: a }, Point { position: b }], width)
-  in_widths = terrain.distance(scaled.site_at(a, 1).place, scaled.site_at(b, 1).place)
+  in_widths = vectors.distance(scaled.site_at(a, 1).place, scaled.site_at(b, 1).place)
   expect distance(axes, a, b).is_near(in_widths * width, 1e-9)
 }

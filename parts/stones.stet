@@ -6,7 +6,8 @@
 
 import parallel
 import ./grid { Grid, Site }
-import ./terrain { Climb, Terrain, Top, distance, have_dimensions, reach }
+import ./terrain { Climb, Terrain, Top, have_dimensions, reach }
+import ./vectors { distance }
 
 // A walk goes on to the stones that are less than this much further along. It's just over a width,
 // since sites that are a width apart are level, and those that are further apart aren't.

@@ -7,7 +7,8 @@ import ./grouping { are_below }
 import ./plateaus { Plateau, place_peaks }
 import ./shelves { Lead }
 import ./stones { stride }
-import ./terrain { Terrain, Top, distance, have_dimensions }
+import ./terrain { Terrain, Top, have_dimensions }
+import ./vectors { distance }
 
 // Climbs that end in one cell of this side are treated as one from then on. Without that, joining
 // the thousands that end at a large peak would take quadratic time.

@@ -7,6 +7,7 @@
 
 import math
 import ./grid { Grid, Site }
+import ./vectors { along, distance, moved, offset }
 
 pub const reach = 4.0
 
@@ -213,10 +214,6 @@ fn return_distance(dimensions: Size) -> F64 {
   nudge_length / max(4.0, 2.0 * F64(dimensions).sqrt())
 }
 
-pub fn along(axis: Size, dimensions: Size) -> List<F64> {
-  List.filled_by(dimensions, other => if other == axis { 1.0 } else { 0.0 })
-}
-
 // Whether the pull on a resting place comes from so close by that it has to be a top. That spares
 // the nudges on sparse data, where most points are tops.
 //
@@ -311,24 +308,6 @@ fn falloff(squared_distance: F64) -> F64 {
   squared = closeness(squared_distance) * closeness(squared_distance)
   fourth = squared * squared
   fourth * fourth
-}
-
-pub fn distance(a: [F64], b: [F64]) -> F64 {
-  require a.size == b.size
-
-  math.sum_of_pairs(a, b, (x, y) => (x - y) * (x - y)).sqrt()
-}
-
-pub fn offset(from: [F64], to: [F64]) -> List<F64> {
-  require from.size == to.size
-
-  List.filled_by(from.size, axis => to[axis] - from[axis])
-}
-
-pub fn moved(place: [F64], direction: [F64], factor: F64) -> List<F64> {
-  require place.size == direction.size
-
-  List.filled_by(place.size, axis => place[axis] + direction[axis] * factor)
 }
 
 pub spec fn have_dimensions(tops: [Top], dimensions: Int) -> Bool {
