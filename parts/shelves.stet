@@ -6,6 +6,7 @@
 import parallel
 import ./domes
 import ./grouping { are_below }
+import ./nudges
 import ./passes { Search }
 import ./stones { Stones, stride }
 import ./terrain { Terrain, Top, have_dimensions, least_gain }
@@ -82,7 +83,7 @@ fn Ground.follow(edit self, terrain: Terrain, walker: Size, peak: Top, max_steps
 
     climb = terrain.climb(exit.place, max_steps)
     if not climb.is_settled { break }
-    top = terrain.top_from(climb.place, max_steps) else break
+    top = nudges.top_from(terrain, climb.place, max_steps) else break
     if domes.is_dome(terrain, top) { return Lead { end: top } }
   }
 

@@ -4,6 +4,7 @@ import graph
 import parallel
 import ./grid { Grid, Site }
 import ./grouping { are_below }
+import ./nudges
 import ./plateaus { Plateau, place_peaks }
 import ./shelves { Lead }
 import ./stones { stride }
@@ -56,7 +57,7 @@ fn arrive(terrain: Terrain, starts: [Site], max_steps: Int, has_weight: Bool) ->
 
   pools = grid.pool(rests, terrain.dimensions, resting_cell)
   (tops, top_of) =
-    compact(parallel.map(pools.sites, rest => terrain.top_from(rest.place, max_steps)))
+    compact(parallel.map(pools.sites, rest => nudges.top_from(terrain, rest.place, max_steps)))
   var weights = List.filled(tops.size, 0.0)
   for pool, site in pools.sites {
     if top_of[pool] is some(top) { weights[top] = site.weight }

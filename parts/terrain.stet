@@ -7,15 +7,12 @@
 
 import math
 import ./grid { Grid, Site }
-import ./vectors { along, distance, moved, offset }
+import ./vectors { distance, offset }
 
 pub const reach = 4.0
 
 // A climb has settled when a step moves it less than this.
 pub const settled_step = 1e-4
-
-// A resting place is tested by climbing again from this far away.
-const nudge_length = 1.0 / 32.0
 
 // A place is only higher if its density is greater by this share. Otherwise rounding would lead
 // climbs astray on level ground, and break a ridge into pieces.
@@ -114,81 +111,6 @@ fn Circle.project(self, edit place: [F64]) {
   for edit x in place[@index..@index + 2] { x = x / length * @radius }
 }
 
-// Returns the top that a resting place belongs to, or none if the steps run out on the way there.
-//
-// A climb also comes to rest on a nearly level shoulder, and in a valley or on a saddle, where
-// symmetric data such as whole numbers often puts a point. A nudge tells those from a top, since
-// from them it leads somewhere higher.
-pub fn Terrain.top_from(self, rest: [F64], max_steps: Int) -> Top? {
-  require rest.size == @dimensions
-
-  claim if result is some(top) { top.place.size == @dimensions }
-
-  // A pool of rests lies just inside their circle, where it's denser than any nudge could reach.
-  var top = @top_at(@onto_circles(rest))
-  for _ in 0..max_steps {
-    higher = @escape(edit top, max_steps) else return top
-    if not higher.is_settled { return none }
-    top = @top_at(higher.place)
-  }
-
-  none
-}
-
-// Returns a climb that starts near the top and ends at another, higher place, if it finds one.
-// Along the way, it notes whether the top is loose.
-fn Terrain.escape(self, edit top: Top, max_steps: Int) -> Climb? {
-  require top.place.size == @dimensions
-
-  claim top.place.size == @dimensions
-  claim if result is some(climb) { climb.place.size == @dimensions }
-
-  if @is_sharp(top.place) { return none }
-  onward = @shift_at(top.place)
-
-  // Any one direction could run along the floor of a valley, so every axis is tried. A narrow bump
-  // has to be passed over whichever way it faces, so a nudge goes both ways wherever there may be
-  // one. That's along the way that the climb came in, which is the flattest, and all around a loose
-  // top.
-  axes = List.filled_by(@dimensions, axis => along(axis, @dimensions))
-  for index, direction in [onward] + axes {
-    length = math.dot(direction, direction).sqrt()
-    if length == 0.0 { continue }
-    for side in [1.0, -1.0] {
-      if @probe(top.place, direction, side * nudge_length / length, max_steps) is some(probe) {
-        density = @density(probe.place)
-        if density > top.density * (1.0 + least_gain) { return probe }
-        top.is_loose = true
-        if density > top.density * (1.0 - least_gain) { break }
-      }
-
-      if index > 0 and not top.is_loose { break }
-    }
-  }
-
-  // Every nudge can miss a slope that's too gentle to keep a climb going. A step is about as long
-  // as the slope, so this goes on for as long as a nudge straight uphill would be a gain.
-  if not top.is_loose { return none }
-  creep = @climb(top.place, max_steps, least_gain / nudge_length)
-  if creep.is_settled and distance(creep.place, top.place) >= nudge_length { creep } else { none }
-}
-
-// Climbs from `direction` times `factor` away from home. Returns none as soon as that comes back.
-fn Terrain.probe(self, home: [F64], direction: [F64], factor: F64, max_steps: Int) -> Climb? {
-  require home.size == @dimensions, direction.size == @dimensions
-
-  claim if result is some(climb) { climb.place.size == @dimensions }
-
-  var climb = Climb { place: moved(home, direction, factor), is_settled: false }
-  for _ in 0..max_steps {
-    climb = @climb(climb.place, 1)
-    if distance(climb.place, home) < return_distance(@dimensions) { return none }
-    if climb.is_settled { break }
-  }
-
-  climb
-}
-
 // Returns where a climb stops, whether or not it has settled.
 pub fn Terrain.end_of_climb(self, start: [F64], max_steps: Int) -> Top {
   require start.size == @dimensions
@@ -206,21 +128,13 @@ pub fn Terrain.top_at(self, take place: List<F64>) -> Top {
   Top { density: @density(place), place }
 }
 
-// A nudge that gets within this distance of the resting place has come back to it.
-//
-// A ridge or a way out of a saddle may run diagonally to every axis. Then only 1/√dimensions of a
-// nudge is left once the rest has come back, so this has to be well under that.
-fn return_distance(dimensions: Size) -> F64 {
-  nudge_length / max(4.0, 2.0 * F64(dimensions).sqrt())
-}
-
 // Whether the pull on a resting place comes from so close by that it has to be a top. That spares
 // the nudges on sparse data, where most points are tops.
 //
 // A step keeps no more of a nudge than the mean squared distance of what pulls, so a valley or
 // level ground needs a mean of about 1. On a small circle it needs less, since projecting stretches
 // a step.
-fn Terrain.is_sharp(self, place: [F64]) -> Bool {
+pub fn Terrain.is_sharp(self, place: [F64]) -> Bool {
   require place.size == @dimensions
 
   var limit = 0.5
@@ -234,7 +148,7 @@ fn Terrain.is_sharp(self, place: [F64]) -> Bool {
   excess < 0.0
 }
 
-fn Terrain.density(self, place: [F64]) -> F64 {
+pub fn Terrain.density(self, place: [F64]) -> F64 {
   require place.size == @dimensions
 
   @sum_around(place, squared_distance => falloff(squared_distance) * closeness(squared_distance))
