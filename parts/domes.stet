@@ -3,11 +3,9 @@
 // A nudge is slow to come back on both, so this measures how the ground curves. The bend in a
 // direction is the share of a nudge that way that one step takes back.
 
+import ./level_ground { least_bend }
 import ./terrain { Terrain, Top, settled_step }
 import ./vectors { along, distance, moved, offset }
-
-// The ripple of equal sites that are up to a width apart bends by up to 7e-4, beside their edge.
-const least_bend = 1e-3
 
 // Bends are measured over this distance on either side.
 const gauge = 1.0 / 128.0

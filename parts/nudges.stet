@@ -5,7 +5,8 @@
 // leads somewhere higher.
 
 import math
-import ./terrain { Climb, Terrain, Top, least_gain }
+import ./level_ground { least_gain }
+import ./terrain { Climb, Terrain, Top }
 import ./vectors { along, distance, moved }
 
 // A resting place is tested by climbing again from this far away.

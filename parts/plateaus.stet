@@ -5,17 +5,10 @@
 
 import parallel
 import ./grid { Site }
-import ./shelves
+import ./level_ground { is_above, ripple_share, tie_share }
 import ./stones { stride }
 import ./terrain { Terrain, Top, have_dimensions }
 import ./vectors { distance, moved, offset }
-
-// Densities that differ by no more than this share are equal, apart from rounding.
-const tie_share = 1e-9
-
-// Equal sites can ripple by this share with their crests between them. Only the climbs from a
-// plateau's rim find those crests, which mustn't draw its peak to the rim.
-const ripple_share = 5e-6
 
 // The middle is moved by up to this much away from the rest of the data. That decides between
 // places that are equally near it, such as all those on a ring.
@@ -40,6 +33,9 @@ pub fn place_peaks(
   hub = grid.center_of(terrain.sites, terrain.dimensions) else return peaks
   parallel.filled_by(peaks.size, index => {
     if plateaus[index].footings.is_empty() { return peaks[index] }
+
+    // The new place was never nudged, so it would pass for a firm top. It has to be loose, or the
+    // plateau wouldn't be walked when the weightless starts look for their peaks.
     Top { ..plateaus[index].peak(terrain, peaks[index], hub, max_steps), is_loose: true }
   })
 }
@@ -52,7 +48,7 @@ fn Plateau.peak(self, terrain: Terrain, densest: Top, hub: [F64], max_steps: Int
   claim result.place.size == terrain.dimensions
 
   level = @arrivals.filter_map(((top, weight)) => {
-    if shelves.is_above(densest, top) { none } else { Site { place: top.place, weight } }
+    if is_above(densest, top) { none } else { Site { place: top.place, weight } }
   })
 
   center = grid.center_of(level, terrain.dimensions) else return densest
@@ -67,7 +63,7 @@ fn Plateau.peak(self, terrain: Terrain, densest: Top, hub: [F64], max_steps: Int
   top = terrain.end_of_climb(middle, max_steps)
   slack = if distance(nearest.place, middle) < stride { tie_share } else { ripple_share }
   is_as_dense = top.density >= densest.density * (1.0 - slack)
-  if is_as_dense and not shelves.is_above(top, densest) { top } else { nearest }
+  if is_as_dense and not is_above(top, densest) { top } else { nearest }
 }
 
 pub spec fn Plateau.has_dimensions(self, dimensions: Int) -> Bool {

@@ -1,19 +1,17 @@
 // Tells a level top from a shelf, which is level ground that leads on to somewhere higher.
 //
 // Every climb rests at once on level ground, and no nudge reaches its edge. So the floor beside a
-// hill looks just like a plateau until it's walked from end to end.
+// hill looks just like a plateau until it's walked from end to end. level_ground.stet explains the
+// terms.
 
 import parallel
 import ./domes
 import ./grouping { are_below }
+import ./level_ground { is_above, least_gain, level_share }
 import ./nudges
 import ./passes { Search }
 import ./stones { Stones, stride }
-import ./terrain { Terrain, Top, have_dimensions, least_gain }
-
-// Ground is level with a top if their densities differ by no more than this share. That allows for
-// the ripple of equal sites that are up to a width apart.
-const level_share = 2e-5
+import ./terrain { Terrain, Top, have_dimensions }
 
 // At the foot of a hill, the ground can fall and rise again within little more than this.
 const foot_length = 1.0 / 8.0
@@ -147,21 +145,6 @@ fn can_step(terrain: Terrain, top: Top, from: Top, to: Top, max_steps: Int) -> B
   floor = top.density * (1.0 - level_share)
   smooth_length = if is_above(to, top) { foot_length } else { stride }
   to.density >= floor and Search { floor, smooth_length, max_steps }.finds_way(terrain, from, to)
-}
-
-// Whether one top is too much denser than another to be level with it.
-pub fn is_above(top: Top, other: Top) -> Bool { top.density > other.density * (1.0 + level_share) }
-
-// Whether two tops that are within a stride of each other are level, with no dip between them.
-pub fn are_on_one_level(terrain: Terrain, a: Top, b: Top) -> Bool {
-  require a.place.size == terrain.dimensions, b.place.size == terrain.dimensions
-
-  tolerance = a.density * level_share
-  if (b.density - a.density).abs() > tolerance { return false }
-
-  // One step puts the middle back on a ridge that curves, as any along a wrapping axis does.
-  middle = List.filled_by(a.place.size, axis => (a.place[axis] + b.place[axis]) / 2.0)
-  (terrain.end_of_climb(middle, 1).density - a.density).abs() <= tolerance
 }
 
 // The claims use these terms, which are never compiled.

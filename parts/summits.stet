@@ -4,6 +4,7 @@ import graph
 import parallel
 import ./grid { Grid, Site }
 import ./grouping { are_below }
+import ./level_ground { are_on_one_level, is_above }
 import ./nudges
 import ./plateaus { Plateau, place_peaks }
 import ./shelves { Lead }
@@ -108,12 +109,12 @@ fn drop_shelves(terrain: Terrain, peaks: [Top], leads: [Lead]) -> List<Top?> {
   var is_taken = List.filled(summits.size, false)
   for index, peak in peaks {
     end = end_of[index] else continue
-    if not shelves.is_above(ends[end], peak) { is_taken[summit_of[end]] = true }
+    if not is_above(ends[end], peak) { is_taken[summit_of[end]] = true }
   }
 
   List<Top?>.filled_by(peaks.size, index => {
     end = try end_of[index]
-    if shelves.is_above(ends[end], peaks[index]) and is_taken[summit_of[end]] { return none }
+    if is_above(ends[end], peaks[index]) and is_taken[summit_of[end]] { return none }
     ends[end]
   })
 }
@@ -247,7 +248,7 @@ fn join_close(terrain: Terrain, tops: [Top]) -> (List<Top>, List<Size>) {
 fn are_linked(terrain: Terrain, a: Top, b: Top) -> Bool {
   require a.place.size == terrain.dimensions, b.place.size == terrain.dimensions
 
-  distance(a.place, b.place) < join_distance or shelves.are_on_one_level(terrain, a, b)
+  distance(a.place, b.place) < join_distance or are_on_one_level(terrain, a, b)
 }
 
 fn grid_of(tops: [Top], dimensions: Size) -> Grid {

@@ -14,10 +14,6 @@ pub const reach = 4.0
 // A climb has settled when a step moves it less than this.
 pub const settled_step = 1e-4
 
-// A place is only higher if its density is greater by this share. Otherwise rounding would lead
-// climbs astray on level ground, and break a ridge into pieces.
-pub const least_gain = 1e-7
-
 // A span is read this many sites at a time, so that the scratch space stays in the cache.
 const batch_size = 256
 
