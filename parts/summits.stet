@@ -1,23 +1,19 @@
 // Climbs from many places, and works out which of the climbs ended at the same peak.
 
-import graph
 import parallel
-import ./grid { Grid, Site }
+import ./grid { Site }
 import ./grouping { are_below }
-import ./level_ground { are_on_one_level, is_above }
+import ./level_ground { is_above }
+import ./links { join_close, link_each }
+import ./lists { compact }
 import ./nudges
 import ./plateaus { Plateau, place_peaks }
 import ./shelves { Lead }
-import ./stones { stride }
 import ./terrain { Terrain, Top, have_dimensions }
-import ./vectors { distance }
 
 // Climbs that end in one cell of this side are treated as one from then on. Without that, joining
 // the thousands that end at a large peak would take quadratic time.
 const resting_cell = 1.0 / 64.0
-
-// Tops that are closer than this are one peak. Climbs stop short on a flat top, so they don't meet.
-const join_distance = 0.5
 
 // The peaks, and the index of the one that each start reached.
 pub data Ascent { tops: List<Top>, reached: List<Size?> }
@@ -129,8 +125,7 @@ fn attach(terrain: Terrain, tops: [Top], others: [Top], found: Ascent, max_steps
   claim result.tops.size >= found.tops.size
     and every index, peak in found.tops { identical(result.tops[index], peak) }
 
-  nearby = grid_of(others, terrain.dimensions)
-  beside = parallel.map(tops, top => nearest_linked(terrain, top, others, nearby))
+  beside = link_each(terrain, tops, others)
   var reached = beside.map(other => found.reached[try other]), peaks = found.tops
   (lone, lone_of) = compact(List<Top?>.filled_by(tops.size, index => {
     if beside[index] is none { tops[index] } else { none }
@@ -159,25 +154,6 @@ fn attach(terrain: Terrain, tops: [Top], others: [Top], found: Ascent, max_steps
   Ascent { tops: peaks, reached }
 }
 
-// `nearby` is a grid of the others.
-fn nearest_linked(terrain: Terrain, top: Top, others: [Top], nearby: Grid) -> Size? {
-  proved require top.place.size == terrain.dimensions, have_dimensions(others, terrain.dimensions)
-  proved require nearby.columns.size == terrain.dimensions, nearby.weights.size == others.size
-
-  claim if result is some(other) { other < others.size }
-
-  var nearest: Size? = none, least_gap = F64.infinity()
-  for other in nearby.neighbors(top.place, stride) {
-    gap = distance(top.place, others[other].place)
-    if gap < least_gap and are_linked(terrain, top, others[other]) {
-      nearest = other
-      least_gap = gap
-    }
-  }
-
-  nearest
-}
-
 fn rest_from(terrain: Terrain, start: Site, max_steps: Int) -> Site? {
   require start.place.size == terrain.dimensions
 
@@ -185,78 +161,6 @@ fn rest_from(terrain: Terrain, start: Site, max_steps: Int) -> Site? {
 
   climb = terrain.climb(start.place, max_steps)
   if climb.is_settled { Site { place: climb.place, weight: start.weight } } else { none }
-}
-
-// Returns the items that are present, and the index among them that each one was given.
-fn compact<T: Owned>(take items: List<T?>) -> (List<T>, List<Size?>) {
-  claim result.1.size == old items.size and are_below(result.1, result.0.size)
-  claim every value in result.0 {
-    any item in old items { item is some(same) and identical(same, value) }
-  }
-
-  var present = List<T>(), index_of = List<Size?>()
-  for item in take items {
-    index_of.push(if item is none { none } else { present.size })
-    if take item is some(value) { present.push(value) }
-  }
-
-  (present, index_of)
-}
-
-// Joins each chain of tops into its densest one, so that a flat ridge is a single peak. Two tops
-// are linked if they're close, or if they're neighbors on level ground. Returns the peaks, and the
-// index of each top's peak.
-fn join_close(terrain: Terrain, tops: [Top]) -> (List<Top>, List<Size>) {
-  proved require have_dimensions(tops, terrain.dimensions)
-
-  claim have_dimensions(result.0, terrain.dimensions)
-  claim result.1.size == tops.size and every index in result.1 { index < result.0.size }
-
-  if tops.size > 1 << 32 {
-    panic("a UnionFind holds 2^32 tops, which would take hundreds of gigabytes")
-  }
-
-  nearby = grid_of(tops, terrain.dimensions)
-  var chains = graph.UnionFind.new()
-  for index, top in tops {
-    for other in nearby.neighbors(top.place, stride) {
-      if other <= index or chains.find(index) == chains.find(other) { continue }
-      if are_linked(terrain, top, tops[other]) { _ = chains.union(index, other) }
-    }
-  }
-
-  var peaks = List<Top>(), peak_of = List<Size>(), peak_of_chain = Map<Size, Size>()
-  for index, top in tops {
-    invariant peak_of.size == index and have_dimensions(peaks, terrain.dimensions)
-    invariant peak_of.all(peak => peak < peaks.size)
-      and every _, peak in peak_of_chain { peak < peaks.size }
-
-    peak = peak_of_chain.get_or_insert(chains.find(index), peaks.size)
-    if peak == peaks.size {
-      peaks.push(top)
-    } else if top.density > peaks[peak].density {
-      peaks[peak] = top
-    }
-
-    peak_of.push(peak)
-  }
-
-  (peaks, peak_of)
-}
-
-// The tops have to be within a stride of each other.
-fn are_linked(terrain: Terrain, a: Top, b: Top) -> Bool {
-  require a.place.size == terrain.dimensions, b.place.size == terrain.dimensions
-
-  distance(a.place, b.place) < join_distance or are_on_one_level(terrain, a, b)
-}
-
-fn grid_of(tops: [Top], dimensions: Size) -> Grid {
-  proved require have_dimensions(tops, dimensions)
-
-  claim result.columns.size == dimensions and result.weights.size == tops.size
-
-  Grid.new(tops.map(top => Site { place: top.place, weight: 0.0 }), dimensions)
 }
 
 pub spec fn Ascent.fits(self, terrain: Terrain, start_count: Int) -> Bool {
