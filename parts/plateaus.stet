@@ -4,6 +4,7 @@
 // the shape of the data alone, and never on rounding or on which way an axis runs.
 
 import parallel
+import ./arrivals { Arrival }
 import ./grid { Site }
 import ./level_ground { is_above, ripple_share, tie_share }
 import ./stones { stride }
@@ -16,7 +17,7 @@ const lean = 1e-9
 
 // The tops that climbs reached, with the weight that each received, and the footings that walks
 // crossed. A peak that isn't on level ground has no footings.
-pub data Plateau { arrivals: List<(Top, F64)> = [], footings: List<Top> = [] }
+pub data Plateau { arrivals: List<Arrival> = [], footings: List<Top> = [] }
 
 // Given the densest place that was found for each peak, returns where each is to be reported.
 pub fn place_peaks(
@@ -47,14 +48,15 @@ fn Plateau.peak(self, terrain: Terrain, densest: Top, hub: [F64], max_steps: Int
 
   claim result.place.size == terrain.dimensions
 
-  level = @arrivals.filter_map(((top, weight)) => {
+  level = @arrivals.filter_map(arrival => {
+    Arrival { top, weight } = arrival
     if is_above(densest, top) { none } else { Site { place: top.place, weight } }
   })
 
   center = grid.center_of(level, terrain.dimensions) else return densest
   away = offset(hub, center)
   middle = terrain.onto_circles(moved(center, away, lean / max(1.0, distance(hub, center))))
-  places = @arrivals.map(arrival => arrival.0) + @footings
+  places = @arrivals.map(arrival => arrival.top) + @footings
   tied = places.filter(top => top.density >= densest.density * (1.0 - tie_share))
   nearest = tied.min_by(top => distance(top.place, middle)) else densest
 
@@ -68,5 +70,5 @@ fn Plateau.peak(self, terrain: Terrain, densest: Top, hub: [F64], max_steps: Int
 
 pub spec fn Plateau.has_dimensions(self, dimensions: Int) -> Bool {
   have_dimensions(@footings, dimensions)
-    and every arrival in @arrivals { arrival.0.place.size == dimensions }
+    and every arrival in @arrivals { arrival.top.place.size == dimensions }
 }

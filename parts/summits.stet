@@ -1,25 +1,17 @@
 // Climbs from many places, and works out which of the climbs ended at the same peak.
 
-import parallel
+import ./arrivals { Arrival, arrive, tops_of }
 import ./grid { Site }
 import ./grouping { are_below }
 import ./level_ground { is_above }
 import ./links { join_close, link_each }
 import ./lists { compact }
-import ./nudges
 import ./plateaus { Plateau, place_peaks }
 import ./shelves { Lead }
 import ./terrain { Terrain, Top, have_dimensions }
 
-// Climbs that end in one cell of this side are treated as one from then on. Without that, joining
-// the thousands that end at a large peak would take quadratic time.
-const resting_cell = 1.0 / 64.0
-
 // The peaks, and the index of the one that each start reached.
 pub data Ascent { tops: List<Top>, reached: List<Size?> }
-
-// The distinct tops that climbs reached, the weight that each received, and each climb's top.
-data Arrivals { tops: List<Top>, weights: List<F64>, top_of: List<Size?> }
 
 pub fn ascend(terrain: Terrain, starts: [Site], max_steps: Int) -> Ascent {
   proved require grid.have_dimensions(starts, terrain.dimensions)
@@ -27,49 +19,27 @@ pub fn ascend(terrain: Terrain, starts: [Site], max_steps: Int) -> Ascent {
   claim result.fits(terrain, starts.size)
 
   // The peaks are found without the weightless starts, which so have no way to change them.
-  weighted = arrive(terrain, starts, max_steps, true)
-  ascent = gather(terrain, weighted.tops, weighted.weights, max_steps)
-  reached = weighted.top_of.map(top => ascent.reached[try top])
+  (weighted, weighted_of) = arrive(terrain, starts, start => start.weight > 0.0, max_steps)
+  ascent = gather(terrain, weighted, max_steps)
+  reached = weighted_of.map(arrival => ascent.reached[try arrival])
   if starts.all(start => start.weight > 0.0) { return Ascent { tops: ascent.tops, reached } }
-  weightless = arrive(terrain, starts, max_steps, false)
-  all = attach(terrain, weightless.tops, weighted.tops, ascent, max_steps)
+  (weightless, weightless_of) = arrive(terrain, starts, start => start.weight == 0.0, max_steps)
+  all = attach(terrain, tops_of(weightless), tops_of(weighted), ascent, max_steps)
   Ascent {
     reached: List<Size?>.filled_by(starts.size, start => {
-      reached[start] else all.reached[try weightless.top_of[start]]
+      reached[start] else all.reached[try weightless_of[start]]
     }),
     tops: all.tops,
   }
 }
 
-// Climbs from either the starts that have weight or those that don't.
-fn arrive(terrain: Terrain, starts: [Site], max_steps: Int, has_weight: Bool) -> Arrivals {
-  proved require grid.have_dimensions(starts, terrain.dimensions)
+// Works out the peaks, and which of them each arrival belongs to.
+fn gather(terrain: Terrain, arrived: [Arrival], max_steps: Int) -> Ascent {
+  proved require arrivals.have_dimensions(arrived, terrain.dimensions)
 
-  claim have_dimensions(result.tops, terrain.dimensions) and result.weights.size == result.tops.size
-  claim result.top_of.size == starts.size and are_below(result.top_of, result.tops.size)
+  claim result.fits(terrain, arrived.size)
 
-  (rests, rest_of) = compact(parallel.map(starts, start => {
-    if (start.weight > 0.0) == has_weight { rest_from(terrain, start, max_steps) } else { none }
-  }))
-
-  pools = grid.pool(rests, terrain.dimensions, resting_cell)
-  (tops, top_of) =
-    compact(parallel.map(pools.sites, rest => nudges.top_from(terrain, rest.place, max_steps)))
-  var weights = List.filled(tops.size, 0.0)
-  for pool, site in pools.sites {
-    if top_of[pool] is some(top) { weights[top] = site.weight }
-  }
-
-  Arrivals { tops, weights, top_of: rest_of.map(rest => top_of[pools.pool_of[try rest]]) }
-}
-
-// Works out the peaks, and which of them each of the tops belongs to.
-fn gather(terrain: Terrain, tops: [Top], weights: [F64], max_steps: Int) -> Ascent {
-  proved require have_dimensions(tops, terrain.dimensions), weights.size == tops.size
-
-  claim result.fits(terrain, tops.size)
-
-  (joined, joined_of) = join_close(terrain, tops)
+  (joined, joined_of) = join_close(terrain, tops_of(arrived))
   leads = shelves.survey(terrain, joined, max_steps)
     else return Ascent { tops: joined, reached: joined_of.map(index => some(index)) }
 
@@ -81,10 +51,10 @@ fn gather(terrain: Terrain, tops: [Top], weights: [F64], max_steps: Int) -> Asce
     if end_of[index] is some(end) { plateaus[peak_of[end]].footings.extend(lead.plateau) }
   }
 
-  for index, top in tops {
+  for index, arrival in arrived {
     invariant every plateau in plateaus { plateau.has_dimensions(terrain.dimensions) }
 
-    if reached[index] is some(peak) { plateaus[peak].arrivals.push((top, weights[index])) }
+    if reached[index] is some(peak) { plateaus[peak].arrivals.push(arrival) }
   }
 
   Ascent { tops: place_peaks(terrain, peaks, plateaus, max_steps), reached }
@@ -135,7 +105,7 @@ fn attach(terrain: Terrain, tops: [Top], others: [Top], found: Ascent, max_steps
 
   // Gathering these along with the peaks shows which of them share a plateau with one.
   both = found.tops + lone
-  again = gather(terrain, both, List.filled(both.size, 1.0), max_steps)
+  again = gather(terrain, both.map(top => Arrival { top, weight: 1.0 }), max_steps)
   var renumbered = List<Size?>.filled(again.tops.size, none)
   for peak in 0..found.tops.size {
     if again.reached[peak] is some(same) { renumbered[same] = peak }
@@ -152,15 +122,6 @@ fn attach(terrain: Terrain, tops: [Top], others: [Top], found: Ascent, max_steps
   }
 
   Ascent { tops: peaks, reached }
-}
-
-fn rest_from(terrain: Terrain, start: Site, max_steps: Int) -> Site? {
-  require start.place.size == terrain.dimensions
-
-  claim if result is some(rest) { rest.place.size == terrain.dimensions }
-
-  climb = terrain.climb(start.place, max_steps)
-  if climb.is_settled { Site { place: climb.place, weight: start.weight } } else { none }
 }
 
 pub spec fn Ascent.fits(self, terrain: Terrain, start_count: Int) -> Bool {
