@@ -15,11 +15,11 @@ const join_distance = 0.5
 
 // Joins each chain of tops into its densest one, so that a flat ridge is a single peak. Returns the
 // peaks, and the index of each top's peak.
-pub fn join_close(terrain: Terrain, tops: [Top]) -> (List<Top>, List<Size>) {
+pub fn join_close(terrain: Terrain, take tops: List<Top>) -> (List<Top>, List<Size>) {
   proved require have_dimensions(tops, terrain.dimensions)
 
   claim have_dimensions(result.0, terrain.dimensions)
-  claim result.1.size == tops.size and every index in result.1 { index < result.0.size }
+  claim result.1.size == old tops.size and every index in result.1 { index < result.0.size }
 
   if tops.size > 1 << 32 {
     panic("a UnionFind holds 2^32 tops, which would take hundreds of gigabytes")
@@ -35,7 +35,7 @@ pub fn join_close(terrain: Terrain, tops: [Top]) -> (List<Top>, List<Size>) {
   }
 
   var peaks = List<Top>(), peak_of = List<Size>(), peak_of_chain = Map<Size, Size>()
-  for index, top in tops {
+  for index, top in take tops {
     invariant peak_of.size == index and have_dimensions(peaks, terrain.dimensions)
     invariant peak_of.all(peak => peak < peaks.size)
       and every _, peak in peak_of_chain { peak < peaks.size }
