@@ -4,16 +4,17 @@ pub module
 
 must only panic explicitly
 
-import ./parts/grid
-import ./parts/grouping { Summit, never_split }
+import ./parts/checks {
+  are_usable_and_rising, are_well_formed, check_points, check_width, check_widths, is_usable,
+}
+import ./parts/climbing { Effort }
+import ./parts/findings { Plan, find_once, find_through }
+import ./parts/grouping { are_findings, never_split }
 import ./parts/history
-import ./parts/parties
 import ./parts/problem
 import ./parts/runs
-import ./parts/space { Space }
+import ./parts/space
 import ./parts/strays
-import ./parts/summits
-import ./parts/terrain { Terrain }
 
 part parts/meanshift_proofs
 
@@ -63,30 +64,6 @@ pub type Sweep {
   claim history.are_true_lives(@lives, @levels)
   claim can_be_restored(@levels)
 
-// Returns the level in the middle of the longest run. Its `width` is the suggested width.
-pub fn Sweep.suggested(self) -> read Grouping {
-  claim identical(result, @levels[(@longest_run.first + @longest_run.last) / 2])
-
-  @levels[(@longest_run.first + @longest_run.last) / 2]
-}
-
-// Returns what these bars would have given in place of the old ones, without climbing again.
-pub fn Sweep.with_bars(self, bars: Bars) -> Sweep fails Problem {
-  claim succeeds == bars.are_in_range()
-  claim if succeeds {
-    every found: List<Grouping> {
-      every old_bars: Bars {
-        if are_findings(found) and are_sifted_from(@levels, found, old_bars) {
-          identical(result, record(found, bars))
-        }
-      }
-    }
-  }
-
-  grouping.check_bars(bars)
-  record(@levels.map(level => grouping.restore(level)), bars)
-}
-
 // Moves each point uphill until it settles, and groups the points by the peak that they reach.
 //
 // The width says how much to smooth. Two equal points share a peak if they're less than about two
@@ -104,8 +81,7 @@ pub fn find_peaks(
   claim if succeeds { identical(result.width, width) }
 
   claim if succeeds {
-    found =
-      find_once(axes, points, width, options.detail, options.max_steps, options.greatest_distance)
+    found = find_once(axes, points, width, options.plan())
     found.is_unsifted()
       and found.places_each_once(points.size)
       and result.is_sifted_from(found, options.bars)
@@ -125,8 +101,7 @@ pub fn find_peaks(
   check_options(options)
   check_width(width)
   check_points(axes, points)
-  found =
-    find_once(axes, points, width, options.detail, options.max_steps, options.greatest_distance)
+  found = find_once(axes, points, width, options.plan())
   spec unsifted = found
   sifted = grouping.sift(found, options.bars)
   proof grouping.sifting_keeps_places(sifted, unsifted, options.bars, points.size)
@@ -158,9 +133,7 @@ pub fn sweep(axes: [Axis], points: [Point], widths: [F64], options: Options = Op
   }
 
   claim if succeeds {
-    found = find_through(
-      axes, points, widths, options.detail, options.max_steps, options.greatest_distance,
-    )
+    found = find_through(axes, points, widths, options.plan())
     are_findings(found)
       and are_sifted_from(result.levels, found, options.bars)
       and identical(result, record(found, options.bars))
@@ -181,8 +154,7 @@ pub fn sweep(axes: [Axis], points: [Point], widths: [F64], options: Options = Op
   check_options(options)
   check_widths(widths)
   check_points(axes, points)
-  found =
-    find_through(axes, points, widths, options.detail, options.max_steps, options.greatest_distance)
+  found = find_through(axes, points, widths, options.plan())
   spec unsifted = found
   swept = record(found, options.bars)
   prove every index, level in swept.levels {
@@ -196,148 +168,46 @@ pub fn sweep(axes: [Axis], points: [Point], widths: [F64], options: Options = Op
   swept
 }
 
-// Returns what's found at one width, before any bars.
-fn find_once(
-  axes: [Axis],
-  points: [Point],
-  width: F64,
-  detail: Detail,
-  max_steps: StepLimit,
-  greatest_distance: F64?,
-) -> Grouping fails Problem {
-  proved require grouping.have_axes(points, axes.size), grouping.have_usable_weights(points)
+// Returns `count` widths from `first` to `last`, each the same multiple of the one before. That
+// spacing gives small and large scales an equal say in a sweep.
+pub fn widths_between(first: F64, last: F64, count: Size) -> List<F64> fails Problem {
+  claim if succeeds { result.size == count and are_usable_and_rising(result) }
 
-  claim if succeeds {
-    strays.is_tally_of(result, points) and identical(result.width, width)
-  }
+  check_width(first)
+  check_width(last)
+  widths = List.filled_by(count, index => {
+    if index == 0 { return first }
+    if index == count - 1 { return last }
+    share = F64(index) / F64(count - 1)
+    first.pow(1.0 - share) * last.pow(share)
+  })
 
-  claim if succeeds {
-    climbed = climb_once(axes, points, width, detail, max_steps).0
-    if greatest_distance is some(limit) {
-      strays.is_left_from(result, climbed, [], axes, points, limit)
-    } else {
-      identical(result, climbed)
-    }
-  }
-
-  claim if space.are_in_scale(axes, points, width) { succeeds } else { fails :out_of_scale(_) }
-
-  (climbed, tie_order) = climb_once(axes, points, width, detail, max_steps)
-  limit = greatest_distance else return climbed
-  strays.leave_out(axes, points, climbed, tie_order, limit)
+  check_widths(widths)
+  widths
 }
 
-// Returns where the points climb at one width, however far that is, and the peaks' tie order.
-fn climb_once(
-  axes: [Axis],
-  points: [Point],
-  width: F64,
-  detail: Detail,
-  max_steps: StepLimit,
-) -> (Grouping, List<Size>) fails Problem {
-  proved require grouping.have_axes(points, axes.size), grouping.have_usable_weights(points)
+// Returns the level in the middle of the longest run. Its `width` is the suggested width.
+pub fn Sweep.suggested(self) -> read Grouping {
+  claim identical(result, @levels[(@longest_run.first + @longest_run.last) / 2])
 
-  party_of = List<Size>.filled_by(points.size, index => index)
-  regroup(axes, points, points, party_of, width, detail, max_steps)
+  @levels[(@longest_run.first + @longest_run.last) / 2]
 }
 
-// Returns what's found at each width, before any bars.
-fn find_through(
-  axes: [Axis],
-  points: [Point],
-  widths: [F64],
-  detail: Detail,
-  max_steps: StepLimit,
-  greatest_distance: F64?,
-) -> List<Grouping> fails Problem {
-  proved require are_usable_and_rising(widths)
-  proved require grouping.have_axes(points, axes.size), grouping.have_usable_weights(points)
-
+// Returns what these bars would have given in place of the old ones, without climbing again.
+pub fn Sweep.with_bars(self, bars: Bars) -> Sweep fails Problem {
+  claim succeeds == bars.are_in_range()
   claim if succeeds {
-    are_findings(result) and result.size == widths.size and every index, level in result {
-      identical(level.width, widths[index])
-        and level.places_each_once(points.size)
-        and level.conserves_weight(points)
+    every found: List<Grouping> {
+      every old_bars: Bars {
+        if are_findings(found) and are_sifted_from(@levels, found, old_bars) {
+          identical(result, record(found, bars))
+        }
+      }
     }
   }
 
-  claim if succeeds {
-    climbed = climb_through(axes, points, widths, detail, max_steps).0
-    if greatest_distance is some(limit) {
-      strays.are_left_from(result, climbed, axes, points, limit)
-    } else {
-      identical(result, climbed)
-    }
-  }
-
-  claim if every width in widths { space.are_in_scale(axes, points, width) } {
-    succeeds
-  } else {
-    fails :out_of_scale(_)
-  }
-
-  (climbed, tie_orders) = climb_through(axes, points, widths, detail, max_steps)
-  limit = greatest_distance else return climbed
-  strays.leave_out_of_sweep(axes, points, climbed, tie_orders, limit)
-}
-
-// Returns where the points climb at each width, however far that is, and each level's tie order.
-fn climb_through(
-  axes: [Axis],
-  points: [Point],
-  widths: [F64],
-  detail: Detail,
-  max_steps: StepLimit,
-) -> (List<Grouping>, List<List<Size>>) fails Problem {
-  proved require are_usable_and_rising(widths)
-  proved require grouping.have_axes(points, axes.size), grouping.have_usable_weights(points)
-
-  claim if succeeds {
-    are_findings(result.0) and result.0.size == widths.size and every index, level in result.0 {
-      identical(level.width, widths[index])
-        and level.places_each_once(points.size)
-        and level.conserves_weight(points)
-    }
-  }
-
-  claim if succeeds { strays.are_climbed(result.0, result.1, axes, points) }
-  claim if every width in widths { space.are_in_scale(axes, points, width) } {
-    succeeds
-  } else {
-    fails :out_of_scale(_)
-  }
-
-  var levels = List<Grouping>(), tie_orders = List<List<Size>>(), climbers = parties.alone(points)
-  for index, width in widths {
-    invariant levels.size == index
-      and every done, level in levels { identical(level.width, widths[done]) }
-    invariant every level in levels {
-      level.places_each_once(points.size) and level.conserves_weight(points) and level.is_ranked()
-    }
-
-    invariant every level in levels { level.is_unsifted() }
-    invariant strays.are_climbed(levels, tie_orders, axes, points)
-    invariant every done in 0..index { space.are_in_scale(axes, points, widths[done]) }
-    invariant climbers.are_in_range() and grouping.have_axes(climbers.starts, axes.size)
-    invariant climbers.party_of.size == points.size and never_split(levels)
-    invariant every earlier in levels {
-      every peak in earlier.peaks { climbers.unite(peak.members) }
-    }
-
-    (level, tie_order) =
-      regroup(axes, points, climbers.starts, climbers.party_of, width, detail, max_steps)
-    prove every earlier in levels {
-      every peak in earlier.peaks { level.keeps_together(peak.members) }
-    } by {
-      parties.party_stays_together(climbers, peak.members, level)
-    }
-
-    climbers = climbers.after(level)
-    levels.push(level)
-    tie_orders.push(tie_order)
-  }
-
-  (levels, tie_orders)
+  grouping.check_bars(bars)
+  record(@levels.map(level => grouping.restore(level)), bars)
 }
 
 // Applies the bars to what was found at each width, and follows the peaks that clear them.
@@ -367,79 +237,11 @@ fn record(take found: List<Grouping>, bars: Bars) -> Sweep fails Problem {
   Sweep { levels, lives, longest_run }
 }
 
-// Returns `count` widths from `first` to `last`, each the same multiple of the one before. That
-// spacing gives small and large scales an equal say in a sweep.
-pub fn widths_between(first: F64, last: F64, count: Size) -> List<F64> fails Problem {
-  claim if succeeds { result.size == count and are_usable_and_rising(result) }
-
-  check_width(first)
-  check_width(last)
-  widths = List.filled_by(count, index => {
-    if index == 0 { return first }
-    if index == count - 1 { return last }
-    share = F64(index) / F64(count - 1)
-    first.pow(1.0 - share) * last.pow(share)
-  })
-
-  check_widths(widths)
-  widths
-}
-
-// Climbs from each party's start, and puts each point where its party ended. Also returns the tie
-// order, which is the index of each peak's summit. That's what orders equally heavy peaks.
-fn regroup(
-  axes: [Axis],
-  points: [Point],
-  starts: [Point],
-  party_of: [Size],
-  width: F64,
-  detail: Detail,
-  max_steps: StepLimit,
-) -> (Grouping, List<Size>) fails Problem {
-  proved require grouping.have_axes(points, axes.size), grouping.have_axes(starts, axes.size)
-  proved require grouping.have_usable_weights(points)
-  proved require party_of.size == points.size, every party in party_of { party < starts.size }
-
-  claim if succeeds {
-    level = result.0
-    level.places_each_once(points.size)
-      and level.conserves_weight(points)
-      and level.is_ranked()
-      and level.is_unsifted()
-      and level.keeps_parties(party_of)
-      and identical(level.width, width)
+fn Options.plan(self) -> Plan {
+  Plan {
+    effort: Effort { cell_side: @detail.cell_side, max_steps: @max_steps },
+    greatest_distance: @greatest_distance,
   }
-
-  claim if succeeds {
-    result.1.size == result.0.peaks.size and every index, peak in result.0.peaks {
-      peak.id == index and peak.position.size == axes.size
-    }
-  }
-
-  claim if space.are_in_scale(axes, points, width) { succeeds } else { fails :out_of_scale(_) }
-
-  scaled = Space.new(axes, points, width)
-  sites = points.map(point => scaled.site_at(point.position, point.weight))
-  terrain = Terrain.new(
-    grid.pool(sites, scaled.dimensions, detail.cell_side).sites,
-    scaled.dimensions,
-    scaled.circles(),
-  )
-
-  pools = grid.pool(
-    starts.map(start => scaled.site_at(start.position, start.weight)),
-    scaled.dimensions,
-    detail.cell_side,
-  )
-  ascent = summits.ascend(terrain, pools.sites, max_steps)
-  reached = party_of.map(party => ascent.reached[pools.pool_of[party]])
-  found = ascent.tops.map(top => {
-    Summit { position: scaled.position_of(top.place), density: top.density }
-  })
-
-  level = grouping.tally(points, width, found, reached)
-  tie_order = level.peaks.filter_map(peak => reached[peak.members[0]])
-  (level, tie_order)
 }
 
 fn check_options(options: Options) fails Problem {
@@ -449,62 +251,10 @@ fn check_options(options: Options) fails Problem {
   }
 }
 
-fn check_widths(widths: [F64]) fails Problem {
-  if widths.is_empty() { fail :no_widths }
-  for index, width in widths {
-    check_width(width)
-    if index > 0 and width <= widths[index - 1] { fail :widths_not_rising(index) }
-  }
-}
-
-fn check_width(width: F64) fails Problem {
-  if not space.is_positive(width) { fail :bad_width(width) }
-}
-
-fn check_points(axes: [Axis], points: [Point]) fails Problem {
-  if axes.find_where(axis => not axis.is_valid()) is some(index) { fail :bad_axis(index) }
-  var total_weight = 0
-  for index, point in points {
-    if point.position.size != axes.size { fail :wrong_dimensions(index) }
-    if not point.position.all(x => x.is_finite()) { fail :not_finite(index) }
-    if point.weight < 0 { fail :negative_weight(index) }
-    total_weight = total_weight.checked_add(point.weight) else fail :too_heavy
-  }
-}
-
 // The claims above use these terms, which are never compiled.
-
-spec fn is_usable(width: F64) -> Bool { 0.0 < width < F64.infinity() }
 
 spec fn Options.are_in_range(self) -> Bool {
   @bars.are_in_range() and (if @greatest_distance is some(distance) { is_usable(distance) })
-}
-
-spec fn are_usable_and_rising(widths: [F64]) -> Bool {
-  widths.size > 0
-    and (every width in widths { is_usable(width) })
-    and every index in 1..widths.size { widths[index - 1] < widths[index] }
-}
-
-spec fn are_well_formed(axes: [Axis], points: [Point]) -> Bool {
-  (every axis in axes { axis.is_well_formed() })
-    and (every point in points {
-      point.weight >= 0
-        and point.position.size == axes.size
-        and every x in point.position { x.is_finite() }
-    })
-    and grouping.total_weight(points) <= Int.max_value()
-}
-
-// These are what a sweep finds at each width, before any bars.
-spec fn are_findings(found: [Grouping]) -> Bool {
-  found.size > 0 and never_split(found) and every index, level in found {
-    level.is_unsifted()
-      and level.places_all_once()
-      and level.is_ranked()
-      and level.width > 0.0
-      and every earlier in 0..index { found[earlier].width < level.width }
-  }
 }
 
 spec fn are_sifted_from(levels: [Grouping], found: [Grouping], bars: Bars) -> Bool {

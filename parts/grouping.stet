@@ -143,6 +143,17 @@ pub spec fn Grouping.is_label_of(self, point: Size, label: Size?) -> Bool {
     and every index, peak in @peaks { (label == index) == peak.members.has(point) }
 }
 
+// These are what a sweep finds at each width, before any bars.
+pub spec fn are_findings(found: [Grouping]) -> Bool {
+  found.size > 0 and never_split(found) and every index, level in found {
+    level.is_unsifted()
+      and level.places_all_once()
+      and level.is_ranked()
+      and level.width > 0.0
+      and every earlier in 0..index { found[earlier].width < level.width }
+  }
+}
+
 // The members of a peak are together at every later level.
 pub spec fn never_split(levels: [Grouping]) -> Bool {
   every index, later in levels {

@@ -11,14 +11,11 @@ pub proof fn bars_only_sift(axes: [Axis], points: [Point], width: F64, options: 
   }
 
   prove if find_peaks(axes, points, width, Options { ..options, bars: Bars {} }) returns plain {
-    identical(
-      plain,
-      find_once(axes, points, width, options.detail, options.max_steps, options.greatest_distance),
-    )
+    identical(plain, find_once(axes, points, width, options.plan()))
   } by {
     grouping.no_bars_change_nothing(
       find_peaks(axes, points, width, Options { ..options, bars: Bars {} }),
-      find_once(axes, points, width, options.detail, options.max_steps, options.greatest_distance),
+      find_once(axes, points, width, options.plan()),
     )
   }
 }
@@ -32,26 +29,17 @@ pub proof fn bars_only_sift_a_sweep(
 ) {
   claim if sweep(axes, points, widths, Options { ..options, bars: Bars {} }) returns plain {
     if sweep(axes, points, widths, options) returns barred {
-      found = find_through(
-        axes, points, widths, options.detail, options.max_steps, options.greatest_distance,
-      )
+      found = find_through(axes, points, widths, options.plan())
       are_sifted_from(barred.levels, found, options.bars) and are_renumbered(plain.levels, found)
     }
   }
 
   prove if sweep(axes, points, widths, Options { ..options, bars: Bars {} }) returns plain {
-    are_renumbered(
-      plain.levels,
-      find_through(
-        axes, points, widths, options.detail, options.max_steps, options.greatest_distance,
-      ),
-    )
+    are_renumbered(plain.levels, find_through(axes, points, widths, options.plan()))
   } by {
     no_bars_only_renumber(
       sweep(axes, points, widths, Options { ..options, bars: Bars {} }).levels,
-      find_through(
-        axes, points, widths, options.detail, options.max_steps, options.greatest_distance,
-      ),
+      find_through(axes, points, widths, options.plan()),
     )
   }
 }
@@ -160,20 +148,20 @@ pub proof fn distance_only_leaves_out(
   }
 
   prove if find_peaks(axes, points, width, options) returns whole {
-    identical(whole, find_once(axes, points, width, options.detail, options.max_steps, none))
+    identical(whole, find_once(axes, points, width, options.plan()))
   } by {
     grouping.no_bars_change_nothing(
       find_peaks(axes, points, width, options),
-      find_once(axes, points, width, options.detail, options.max_steps, none),
+      find_once(axes, points, width, options.plan()),
     )
   }
 
   prove if find_peaks(axes, points, width, limited) returns left {
-    identical(left, find_once(axes, points, width, options.detail, options.max_steps, limit))
+    identical(left, find_once(axes, points, width, limited.plan()))
   } by {
     grouping.no_bars_change_nothing(
       find_peaks(axes, points, width, limited),
-      find_once(axes, points, width, options.detail, options.max_steps, limit),
+      find_once(axes, points, width, limited.plan()),
     )
   }
 }
@@ -205,8 +193,8 @@ pub proof fn distance_only_leaves_out_of_a_sweep(
       ids_dont_matter(
         left.levels,
         sweep(axes, points, widths, options).levels,
-        find_through(axes, points, widths, options.detail, options.max_steps, limit),
-        find_through(axes, points, widths, options.detail, options.max_steps, none),
+        find_through(axes, points, widths, limited.plan()),
+        find_through(axes, points, widths, options.plan()),
         axes,
         points,
         limit,
@@ -246,8 +234,8 @@ pub proof fn no_member_is_far(axes: [Axis], points: [Point], width: F64, options
 
   if find_peaks(axes, points, width, options) returns barred
       and options.greatest_distance is some(limit) {
-    found = find_once(axes, points, width, options.detail, options.max_steps, limit)
-    climbed = climb_once(axes, points, width, options.detail, options.max_steps).0
+    found = find_once(axes, points, width, options.plan())
+    climbed = climbing.climb_once(axes, points, width, options.plan().effort).0
     strays.members_are_near(found, climbed, axes, points, limit)
     prove every peak in barred.peaks {
       any source in found.peaks { identical(peak, Peak { ..source, id: peak.id }) }

@@ -1,0 +1,142 @@
+// Groups the caller's points by where they climb, at one width or through a sweep.
+
+import ./checks { are_usable_and_rising }
+import ./grid { Pools }
+import ./grouping { Grouping, Point, Summit, are_findings, never_split }
+import ./parties
+import ./problem { Problem }
+import ./space { Axis, Space }
+import ./strays
+import ./summits
+import ./terrain { Terrain }
+
+// The options that the climbing depends on. With no `cell_side`, only equal points are pooled.
+pub data Effort { cell_side: F64?, max_steps: Int }
+
+// Returns where the points climb at one width, however far that is, and the peaks' tie order.
+pub fn climb_once(
+  axes: [Axis],
+  points: [Point],
+  width: F64,
+  effort: Effort,
+) -> (Grouping, List<Size>) fails Problem {
+  proved require grouping.have_axes(points, axes.size), grouping.have_usable_weights(points)
+
+  party_of = List<Size>.filled_by(points.size, index => index)
+  regroup(axes, points, points, party_of, width, effort)
+}
+
+// Returns where the points climb at each width, however far that is, and each level's tie order.
+pub fn climb_through(
+  axes: [Axis],
+  points: [Point],
+  widths: [F64],
+  effort: Effort,
+) -> (List<Grouping>, List<List<Size>>) fails Problem {
+  proved require are_usable_and_rising(widths)
+  proved require grouping.have_axes(points, axes.size), grouping.have_usable_weights(points)
+
+  claim if succeeds {
+    are_findings(result.0) and result.0.size == widths.size and every index, level in result.0 {
+      identical(level.width, widths[index])
+        and level.places_each_once(points.size)
+        and level.conserves_weight(points)
+    }
+  }
+
+  claim if succeeds { strays.are_climbed(result.0, result.1, axes, points) }
+  claim if every width in widths { space.are_in_scale(axes, points, width) } {
+    succeeds
+  } else {
+    fails :out_of_scale(_)
+  }
+
+  var levels = List<Grouping>(), tie_orders = List<List<Size>>(), climbers = parties.alone(points)
+  for index, width in widths {
+    invariant levels.size == index
+      and every done, level in levels { identical(level.width, widths[done]) }
+    invariant every level in levels {
+      level.places_each_once(points.size) and level.conserves_weight(points) and level.is_ranked()
+    }
+
+    invariant every level in levels { level.is_unsifted() }
+    invariant strays.are_climbed(levels, tie_orders, axes, points)
+    invariant every done in 0..index { space.are_in_scale(axes, points, widths[done]) }
+    invariant climbers.are_in_range() and grouping.have_axes(climbers.starts, axes.size)
+    invariant climbers.party_of.size == points.size and never_split(levels)
+    invariant every earlier in levels {
+      every peak in earlier.peaks { climbers.unite(peak.members) }
+    }
+
+    (level, tie_order) = regroup(axes, points, climbers.starts, climbers.party_of, width, effort)
+    prove every earlier in levels {
+      every peak in earlier.peaks { level.keeps_together(peak.members) }
+    } by {
+      parties.party_stays_together(climbers, peak.members, level)
+    }
+
+    climbers = climbers.after(level)
+    levels.push(level)
+    tie_orders.push(tie_order)
+  }
+
+  (levels, tie_orders)
+}
+
+// Climbs from each party's start, and puts each point where its party ended. Also returns the tie
+// order, which is the index of each peak's summit. That's what orders equally heavy peaks.
+fn regroup(
+  axes: [Axis],
+  points: [Point],
+  starts: [Point],
+  party_of: [Size],
+  width: F64,
+  effort: Effort,
+) -> (Grouping, List<Size>) fails Problem {
+  proved require grouping.have_axes(points, axes.size), grouping.have_axes(starts, axes.size)
+  proved require grouping.have_usable_weights(points)
+  proved require party_of.size == points.size, every party in party_of { party < starts.size }
+
+  claim if succeeds {
+    level = result.0
+    level.places_each_once(points.size)
+      and level.conserves_weight(points)
+      and level.is_ranked()
+      and level.is_unsifted()
+      and level.keeps_parties(party_of)
+      and identical(level.width, width)
+  }
+
+  claim if succeeds {
+    result.1.size == result.0.peaks.size and every index, peak in result.0.peaks {
+      peak.id == index and peak.position.size == axes.size
+    }
+  }
+
+  claim if space.are_in_scale(axes, points, width) { succeeds } else { fails :out_of_scale(_) }
+
+  scaled = Space.new(axes, points, width)
+  terrain = Terrain.new(pool(scaled, points, effort).sites, scaled.dimensions, scaled.circles())
+  pools = pool(scaled, starts, effort)
+  ascent = summits.ascend(terrain, pools.sites, effort.max_steps)
+  reached = party_of.map(party => ascent.reached[pools.pool_of[party]])
+  found = ascent.tops.map(top => {
+    Summit { position: scaled.position_of(top.place), density: top.density }
+  })
+
+  level = grouping.tally(points, width, found, reached)
+  tie_order = level.peaks.filter_map(peak => reached[peak.members[0]])
+  (level, tie_order)
+}
+
+// Measures the points in widths, and pools those that share a cell.
+fn pool(scaled: Space, points: [Point], effort: Effort) -> Pools {
+  proved require grouping.have_axes(points, scaled.axis_count())
+
+  claim grid.have_dimensions(result.sites, scaled.dimensions)
+  claim result.pool_of.size == points.size
+    and every index in result.pool_of { index < result.sites.size }
+
+  sites = points.map(point => scaled.site_at(point.position, point.weight))
+  grid.pool(sites, scaled.dimensions, effort.cell_side)
+}
