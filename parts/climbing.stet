@@ -6,53 +6,58 @@ import ./grouping { Grouping, Point, Summit, are_findings, never_split }
 import ./parties
 import ./problem { Problem }
 import ./space { Axis, Space }
-import ./strays
 import ./summits
 import ./terrain { Terrain }
 
 // The options that the climbing depends on. With no `cell_side`, only equal points are pooled.
 pub data Effort { cell_side: F64?, max_steps: Int }
 
-// Returns where the points climb at one width, however far that is, and the peaks' tie order.
-pub fn climb_once(
-  axes: [Axis],
-  points: [Point],
-  width: F64,
-  effort: Effort,
-) -> (Grouping, List<Size>) fails Problem {
+// Where the points climbed at one width, however far that is.
+pub data Climbed {
+  level: Grouping,
+  // A number for each peak, by its id. Of equally heavy peaks, the one with the lower comes first.
+  // It's kept so that the peaks can be ranked again when they've lost their far members.
+  tie_order: List<Size>,
+}
+
+// Returns where the points climb at one width.
+pub fn climb_once(axes: [Axis], points: [Point], width: F64, effort: Effort) -> Climbed
+    fails Problem {
   proved require grouping.have_axes(points, axes.size), grouping.have_usable_weights(points)
 
   party_of = List<Size>.filled_by(points.size, index => index)
   regroup(axes, points, points, party_of, width, effort)
 }
 
-// Returns where the points climb at each width, however far that is, and each level's tie order.
-pub fn climb_through(
-  axes: [Axis],
-  points: [Point],
-  widths: [F64],
-  effort: Effort,
-) -> (List<Grouping>, List<List<Size>>) fails Problem {
+// Returns where the points climb at each width.
+pub fn climb_through(axes: [Axis], points: [Point], widths: [F64], effort: Effort) -> List<Climbed>
+    fails Problem {
   proved require are_usable_and_rising(widths)
   proved require grouping.have_axes(points, axes.size), grouping.have_usable_weights(points)
 
   claim if succeeds {
-    are_findings(result.0) and result.0.size == widths.size and every index, level in result.0 {
+    levels = levels_of(result)
+    are_findings(levels) and levels.size == widths.size and every index, level in levels {
       identical(level.width, widths[index])
         and level.places_each_once(points.size)
         and level.conserves_weight(points)
     }
   }
 
-  claim if succeeds { strays.are_climbed(result.0, result.1, axes, points) }
+  claim if succeeds {
+    every climbed in result { climbed.fits(axes, points) }
+  }
+
   claim if every width in widths { space.are_in_scale(axes, points, width) } {
     succeeds
   } else {
     fails :out_of_scale(_)
   }
 
-  var levels = List<Grouping>(), tie_orders = List<List<Size>>(), climbers = parties.alone(points)
+  var climbs = List<Climbed>(), climbers = parties.alone(points)
+  spec var levels = List<Grouping>()
   for index, width in widths {
+    invariant identical(levels, levels_of(climbs))
     invariant levels.size == index
       and every done, level in levels { identical(level.width, widths[done]) }
     invariant every level in levels {
@@ -60,7 +65,7 @@ pub fn climb_through(
     }
 
     invariant every level in levels { level.is_unsifted() }
-    invariant strays.are_climbed(levels, tie_orders, axes, points)
+    invariant every climbed in climbs { climbed.fits(axes, points) }
     invariant every done in 0..index { space.are_in_scale(axes, points, widths[done]) }
     invariant climbers.are_in_range() and grouping.have_axes(climbers.starts, axes.size)
     invariant climbers.party_of.size == points.size and never_split(levels)
@@ -68,23 +73,22 @@ pub fn climb_through(
       every peak in earlier.peaks { climbers.unite(peak.members) }
     }
 
-    (level, tie_order) = regroup(axes, points, climbers.starts, climbers.party_of, width, effort)
+    climbed = regroup(axes, points, climbers.starts, climbers.party_of, width, effort)
     prove every earlier in levels {
-      every peak in earlier.peaks { level.keeps_together(peak.members) }
+      every peak in earlier.peaks { climbed.level.keeps_together(peak.members) }
     } by {
-      parties.party_stays_together(climbers, peak.members, level)
+      parties.party_stays_together(climbers, peak.members, climbed.level)
     }
 
-    climbers = climbers.after(level)
-    levels.push(level)
-    tie_orders.push(tie_order)
+    climbers = climbers.after(climbed.level)
+    spec levels += [climbed.level]
+    climbs.push(climbed)
   }
 
-  (levels, tie_orders)
+  climbs
 }
 
-// Climbs from each party's start, and puts each point where its party ended. Also returns the tie
-// order, which is the index of each peak's summit. That's what orders equally heavy peaks.
+// Climbs from each party's start, and puts each point where its party ended.
 fn regroup(
   axes: [Axis],
   points: [Point],
@@ -92,13 +96,13 @@ fn regroup(
   party_of: [Size],
   width: F64,
   effort: Effort,
-) -> (Grouping, List<Size>) fails Problem {
+) -> Climbed fails Problem {
   proved require grouping.have_axes(points, axes.size), grouping.have_axes(starts, axes.size)
   proved require grouping.have_usable_weights(points)
   proved require party_of.size == points.size, every party in party_of { party < starts.size }
 
   claim if succeeds {
-    level = result.0
+    level = result.level
     level.places_each_once(points.size)
       and level.conserves_weight(points)
       and level.is_ranked()
@@ -108,7 +112,7 @@ fn regroup(
   }
 
   claim if succeeds {
-    result.1.size == result.0.peaks.size and every index, peak in result.0.peaks {
+    result.tie_order.size == result.level.peaks.size and every index, peak in result.level.peaks {
       peak.id == index and peak.position.size == axes.size
     }
   }
@@ -125,8 +129,10 @@ fn regroup(
   })
 
   level = grouping.tally(points, width, found, reached)
+
+  // A tally leaves equally heavy peaks in the order of their summits.
   tie_order = level.peaks.filter_map(peak => reached[peak.members[0]])
-  (level, tie_order)
+  Climbed { level, tie_order }
 }
 
 // Measures the points in widths, and pools those that share a cell.
@@ -139,4 +145,14 @@ fn pool(scaled: Space, points: [Point], effort: Effort) -> Pools {
 
   sites = points.map(point => scaled.site_at(point.position, point.weight))
   grid.pool(sites, scaled.dimensions, effort.cell_side)
+}
+
+// The claims use these terms, which are never compiled.
+
+pub spec fn levels_of(climbs: [Climbed]) -> [Grouping] { climbs.map(climbed => climbed.level) }
+
+pub spec fn Climbed.fits(self, axes: [Axis], points: [Point]) -> Bool {
+  @level.places_each_once(points.size) and every peak in @level.peaks {
+    peak.id < @tie_order.size and peak.position.size == axes.size
+  }
 }

@@ -1,7 +1,7 @@
 // Finds the peaks before any bars, by climbing and then leaving out the points that are too far.
 
 import ./checks { are_usable_and_rising }
-import ./climbing { Effort, climb_once, climb_through }
+import ./climbing { Effort, climb_once, climb_through, levels_of }
 import ./grouping { Grouping, Point, are_findings }
 import ./problem { Problem }
 import ./space { Axis }
@@ -20,7 +20,7 @@ pub fn find_once(axes: [Axis], points: [Point], width: F64, plan: Plan) -> Group
   }
 
   claim if succeeds {
-    climbed = climb_once(axes, points, width, plan.effort).0
+    climbed = climb_once(axes, points, width, plan.effort).level
     if plan.greatest_distance is some(limit) {
       strays.is_left_from(result, climbed, [], axes, points, limit)
     } else {
@@ -30,9 +30,9 @@ pub fn find_once(axes: [Axis], points: [Point], width: F64, plan: Plan) -> Group
 
   claim if space.are_in_scale(axes, points, width) { succeeds } else { fails :out_of_scale(_) }
 
-  (climbed, tie_order) = climb_once(axes, points, width, plan.effort)
-  limit = plan.greatest_distance else return climbed
-  strays.leave_out(axes, points, climbed, tie_order, limit)
+  climbed = climb_once(axes, points, width, plan.effort)
+  limit = plan.greatest_distance else return climbed.level
+  strays.leave_out(axes, points, climbed, limit)
 }
 
 // Returns what's found at each width.
@@ -50,7 +50,7 @@ pub fn find_through(axes: [Axis], points: [Point], widths: [F64], plan: Plan) ->
   }
 
   claim if succeeds {
-    climbed = climb_through(axes, points, widths, plan.effort).0
+    climbed = levels_of(climb_through(axes, points, widths, plan.effort))
     if plan.greatest_distance is some(limit) {
       strays.are_left_from(result, climbed, axes, points, limit)
     } else {
@@ -64,7 +64,19 @@ pub fn find_through(axes: [Axis], points: [Point], widths: [F64], plan: Plan) ->
     fails :out_of_scale(_)
   }
 
-  (climbed, tie_orders) = climb_through(axes, points, widths, plan.effort)
-  limit = plan.greatest_distance else return climbed
-  strays.leave_out_of_sweep(axes, points, climbed, tie_orders, limit)
+  climbs = climb_through(axes, points, widths, plan.effort)
+  if plan.greatest_distance is some(limit) {
+    return strays.leave_out_of_sweep(axes, points, climbs, limit)
+  }
+
+  // A `map` would copy each level.
+  spec all = levels_of(climbs)
+  var levels = List<Grouping>()
+  for index, climbed in take climbs {
+    invariant identical(levels, all[..index])
+
+    levels.push(climbed.level)
+  }
+
+  levels
 }

@@ -235,7 +235,7 @@ pub proof fn no_member_is_far(axes: [Axis], points: [Point], width: F64, options
   if find_peaks(axes, points, width, options) returns barred
       and options.greatest_distance is some(limit) {
     found = find_once(axes, points, width, options.plan())
-    climbed = climbing.climb_once(axes, points, width, options.plan().effort).0
+    climbed = climbing.climb_once(axes, points, width, options.plan().effort).level
     strays.members_are_near(found, climbed, axes, points, limit)
     prove every peak in barred.peaks {
       any source in found.peaks { identical(peak, Peak { ..source, id: peak.id }) }

@@ -3,50 +3,48 @@
 // In a sweep, points that have shared a peak must stay together. So they form a group, which is
 // only left out if all of it is too far. A group is named by one of its points, its leader.
 
+import ./climbing { Climbed, levels_of }
 import ./grouping { Grouping, Peak, Point, Summit }
 import ./space { Axis }
 
 part strays_proofs
 
-// Lists the far points as unsettled, and weighs and ranks the peaks again. Of peaks that are then
-// equally heavy, the one whose index has the lower number in `tie_order` comes first.
+// Lists the far points as unsettled, and weighs and ranks the peaks again.
 pub fn leave_out(
   axes: [Axis],
   points: [Point],
-  take climbed: Grouping,
-  tie_order: [Size],
+  take climbed: Climbed,
   greatest_distance: F64,
 ) -> Grouping {
   proved require grouping.have_axes(points, axes.size), grouping.have_usable_weights(points)
-  proved require is_climbed(climbed, tie_order, axes, points)
+  proved require climbed.fits(axes, points)
 
   claim is_tally_of(result, points)
-  claim is_left_from(result, old climbed, [], axes, points, greatest_distance)
+  claim is_left_from(result, old climbed.level, [], axes, points, greatest_distance)
 
-  spec whole = climbed
+  spec whole = climbed.level
   leader_of = all_alone(points.size)
   proof groups_climb_together(leader_of, [], whole, points.size)
-  level = leave_out_groups(axes, points, climbed, tie_order, greatest_distance, leader_of)
-  level
+  leave_out_groups(axes, points, climbed, greatest_distance, leader_of)
 }
 
 // Does the same at each width of a sweep.
 pub fn leave_out_of_sweep(
   axes: [Axis],
   points: [Point],
-  take climbed: List<Grouping>,
-  tie_orders: [List<Size>],
+  take climbs: List<Climbed>,
   greatest_distance: F64,
 ) -> List<Grouping> {
   proved require grouping.have_axes(points, axes.size), grouping.have_usable_weights(points)
-  proved require are_climbed(climbed, tie_orders, axes, points), grouping.never_split(climbed)
+  proved require every climbed in climbs { climbed.fits(axes, points) }
+  proved require grouping.never_split(levels_of(climbs))
 
   claim grouping.never_split(result) and every level in result { is_tally_of(level, points) }
-  claim are_left_from(result, old climbed, axes, points, greatest_distance)
+  claim are_left_from(result, levels_of(old climbs), axes, points, greatest_distance)
 
-  spec all = climbed
+  spec all = levels_of(climbs)
   var levels = List<Grouping>(), leader_of = all_alone(points.size)
-  for index, whole in take climbed {
+  for index, climbed in take climbs {
     // The levels so far follow the rule on far points.
     invariant are_left_from(levels, all[..index], axes, points, greatest_distance)
 
@@ -55,7 +53,7 @@ pub fn leave_out_of_sweep(
 
     proof parts_keep_together(levels, all, axes, points, greatest_distance)
     proof groups_climb_together(leader_of, levels, all[index], points.size)
-    level = leave_out_groups(axes, points, whole, tie_orders[index], greatest_distance, leader_of)
+    level = leave_out_groups(axes, points, climbed, greatest_distance, leader_of)
     proof groups_stand_for_history(
       level,
       all[index],
@@ -76,38 +74,38 @@ pub fn leave_out_of_sweep(
 fn leave_out_groups(
   axes: [Axis],
   points: [Point],
-  take climbed: Grouping,
-  tie_order: [Size],
+  take climbed: Climbed,
   greatest_distance: F64,
   leader_of: [Size],
 ) -> Grouping {
   proved require grouping.have_axes(points, axes.size), grouping.have_usable_weights(points)
-  proved require is_climbed(climbed, tie_order, axes, points)
-  proved require are_leaders(leader_of, points.size), climbed.keeps_parties(leader_of)
+  proved require climbed.fits(axes, points)
+  proved require are_leaders(leader_of, points.size), climbed.level.keeps_parties(leader_of)
 
   claim is_tally_of(result, points) and result.keeps_parties(leader_of)
-  claim is_part_of(result, old climbed)
-  claim every peak in old climbed.peaks {
+  claim is_part_of(result, old climbed.level)
+  claim every peak in old climbed.level.peaks {
     keeps_near_groups(result, peak, leader_of, axes, points, greatest_distance)
   }
 
-  climbed.peaks.sort_by_int(peak => tie_order[peak.id])
-  prove climbed.places_each_once(points.size) and climbed.keeps_parties(leader_of)
-  labels = climbed.labels()
-  stays = mark_near_groups(axes, points, climbed.peaks, labels, greatest_distance, leader_of)
+  var whole = take climbed.level
+  whole.peaks.sort_by_int(peak => climbed.tie_order[peak.id])
+  prove whole.places_each_once(points.size) and whole.keeps_parties(leader_of)
+  labels = whole.labels()
+  stays = mark_near_groups(axes, points, whole.peaks, labels, greatest_distance, leader_of)
   reached = List<Size?>.filled_by(points.size, point => {
     if stays[leader_of[point]] { labels[point] } else { none }
   })
 
-  summits = climbed.peaks.map(peak => Summit { position: peak.position, density: peak.density })
-  level = grouping.tally(points, climbed.width, summits, reached)
-  proof labels_follow_groups(climbed, labels, leader_of)
-  proof tally_is_part(level, climbed, labels, summits, reached)
-  prove every index, peak in climbed.peaks {
+  summits = whole.peaks.map(peak => Summit { position: peak.position, density: peak.density })
+  level = grouping.tally(points, whole.width, summits, reached)
+  proof labels_follow_groups(whole, labels, leader_of)
+  proof tally_is_part(level, whole, labels, summits, reached)
+  prove every index, peak in whole.peaks {
     keeps_near_groups(level, peak, leader_of, axes, points, greatest_distance)
   } by {
     marked_groups_stay(
-      level, climbed, index, labels, stays, leader_of, axes, points, greatest_distance,
+      level, whole, index, labels, stays, leader_of, axes, points, greatest_distance,
     )
   }
 
@@ -230,19 +228,4 @@ pub spec fn is_tally_of(level: Grouping, points: [Point]) -> Bool {
     and level.conserves_weight(points)
     and level.is_ranked()
     and level.is_unsifted()
-}
-
-pub spec fn are_climbed(
-  levels: [Grouping],
-  tie_orders: [List<Size>],
-  axes: [Axis],
-  points: [Point],
-) -> Bool {
-  tie_orders.size == levels.size
-    and every index, level in levels { is_climbed(level, tie_orders[index], axes, points) }
-}
-
-pub spec fn is_climbed(level: Grouping, tie_order: [Size], axes: [Axis], points: [Point]) -> Bool {
-  level.places_each_once(points.size)
-    and every peak in level.peaks { peak.id < tie_order.size and peak.position.size == axes.size }
 }
