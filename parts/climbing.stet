@@ -3,7 +3,7 @@
 import ./checks { are_usable_and_rising }
 import ./grid { Pools }
 import ./grouping { Grouping, Point, Summit, are_findings, never_split }
-import ./parties
+import ./parties { Parties }
 import ./problem { Problem }
 import ./space { Axis, Space }
 import ./summits
@@ -25,8 +25,7 @@ pub fn climb_once(axes: [Axis], points: [Point], width: F64, effort: Effort) -> 
     fails Problem {
   proved require grouping.have_axes(points, axes.size), grouping.have_usable_weights(points)
 
-  party_of = List<Size>.filled_by(points.size, index => index)
-  regroup(axes, points, points, party_of, width, effort)
+  regroup(axes, points, Parties.alone(points.size), points, width, effort)
 }
 
 // Returns where the points climb at each width.
@@ -54,7 +53,7 @@ pub fn climb_through(axes: [Axis], points: [Point], widths: [F64], effort: Effor
     fails :out_of_scale(_)
   }
 
-  var climbs = List<Climbed>(), climbers = parties.alone(points)
+  var climbs = List<Climbed>(), climbers = Parties.alone(points.size), starts = copy points
   spec var levels = List<Grouping>()
   for index, width in widths {
     invariant identical(levels, levels_of(climbs))
@@ -67,19 +66,20 @@ pub fn climb_through(axes: [Axis], points: [Point], widths: [F64], effort: Effor
     invariant every level in levels { level.is_unsifted() }
     invariant every climbed in climbs { climbed.fits(axes, points) }
     invariant every done in 0..index { space.are_in_scale(axes, points, widths[done]) }
-    invariant climbers.are_in_range() and grouping.have_axes(climbers.starts, axes.size)
+    invariant starts.size == climbers.count and grouping.have_axes(starts, axes.size)
     invariant climbers.party_of.size == points.size and never_split(levels)
     invariant every earlier in levels {
       every peak in earlier.peaks { climbers.unite(peak.members) }
     }
 
-    climbed = regroup(axes, points, climbers.starts, climbers.party_of, width, effort)
+    climbed = regroup(axes, points, climbers, starts, width, effort)
     prove every earlier in levels {
       every peak in earlier.peaks { climbed.level.keeps_together(peak.members) }
     } by {
       parties.party_stays_together(climbers, peak.members, climbed.level)
     }
 
+    starts = starts_after(climbed.level, climbers, starts)
     climbers = climbers.after(climbed.level)
     spec levels += [climbed.level]
     climbs.push(climbed)
@@ -88,18 +88,33 @@ pub fn climb_through(axes: [Axis], points: [Point], widths: [F64], effort: Effor
   climbs
 }
 
+// Returns where each party of `climbers.after(level)` starts, and what it weighs. A peak climbs on
+// from where it is, and an unsettled party tries again from its last start.
+fn starts_after(level: Grouping, climbers: Parties, starts: [Point]) -> List<Point> {
+  proved require level.places_each_once(climbers.party_of.size), starts.size == climbers.count
+
+  claim result.size == level.peaks.size + climbers.unsettled_in(level).size
+  claim every start in result {
+    (any peak in level.peaks { start.position.size == peak.position.size })
+      or any earlier in starts { start.position.size == earlier.position.size }
+  }
+
+  level.peaks.map(peak => Point { position: peak.position, weight: peak.weight })
+    + climbers.unsettled_in(level).map(party => starts[party])
+}
+
 // Climbs from each party's start, and puts each point where its party ended.
 fn regroup(
   axes: [Axis],
   points: [Point],
+  climbers: Parties,
   starts: [Point],
-  party_of: [Size],
   width: F64,
   effort: Effort,
 ) -> Climbed fails Problem {
   proved require grouping.have_axes(points, axes.size), grouping.have_axes(starts, axes.size)
   proved require grouping.have_usable_weights(points)
-  proved require party_of.size == points.size, every party in party_of { party < starts.size }
+  proved require climbers.party_of.size == points.size, starts.size == climbers.count
 
   claim if succeeds {
     level = result.level
@@ -107,7 +122,7 @@ fn regroup(
       and level.conserves_weight(points)
       and level.is_ranked()
       and level.is_unsifted()
-      and level.keeps_parties(party_of)
+      and level.keeps_parties(climbers.party_of)
       and identical(level.width, width)
   }
 
@@ -123,7 +138,7 @@ fn regroup(
   terrain = Terrain.new(pool(scaled, points, effort).sites, scaled.dimensions, scaled.circles())
   pools = pool(scaled, starts, effort)
   ascent = summits.ascend(terrain, pools.sites, effort.max_steps)
-  reached = party_of.map(party => ascent.reached[pools.pool_of[party]])
+  reached = climbers.party_of.map(party => ascent.reached[pools.pool_of[party]])
   found = ascent.tops.map(top => {
     Summit { position: scaled.position_of(top.place), density: top.density }
   })

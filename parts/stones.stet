@@ -23,17 +23,18 @@ const leash = 2.0
 pub type Stones {
   sites: List<Site>,
   nearby: Grid,
-  // For each stone that a walk has come near, the one whose climb it shares, which may be itself.
-  leaders: List<Size?>,
-  // Only a leader's footing has been worked out.
+  // For each stone that a walk has come near, its guide. That's the stone whose climb it shares,
+  // which may be itself.
+  guides: List<Size?>,
+  // Only a guide's footing has been worked out.
   pub readonly footings: List<Top>,
   pub readonly dimensions: Size,
 }
-  claim @sites.size == @nearby.weights.size == @leaders.size == @footings.size
+  claim @sites.size == @nearby.weights.size == @guides.size == @footings.size
   claim @nearby.columns.size == @dimensions
   claim grid.have_dimensions(@sites, @dimensions) and have_dimensions(@footings, @dimensions)
-  claim every leader in @leaders {
-    if leader is some(stone) { stone < @footings.size }
+  claim every guide in @guides {
+    if guide is some(stone) { stone < @footings.size }
   }
 
 pub fn Stones.new(terrain: Terrain) -> Stones {
@@ -44,7 +45,7 @@ pub fn Stones.new(terrain: Terrain) -> Stones {
   sites = grid.pool(terrain.sites, terrain.dimensions, side).sites
   Stones {
     nearby: Grid.new(sites, terrain.dimensions),
-    leaders: List<Size?>.filled(sites.size, none),
+    guides: List<Size?>.filled(sites.size, none),
     footings: sites.map(site => Top { place: site.place, density: 0.0 }),
     sites,
     dimensions: terrain.dimensions,
@@ -60,7 +61,7 @@ pub fn Stones.search_radius(self, place: [F64]) -> F64 {
   stride.hypot(near.map(stone => distance(@sites[stone].place, place)).min() else 0.0)
 }
 
-// Returns, for each of the tops, the leaders of the stones that are within the radius.
+// Returns, for each of the tops, the guides of the stones that are within the radius.
 pub fn Stones.around(
   edit self,
   terrain: Terrain,
@@ -79,14 +80,14 @@ pub fn Stones.around(
   var untried = List<Untried>()
   for batch, near in near_each {
     for stone in near {
-      if @leaders[stone] is not none { continue }
-      @leaders[stone] = stone
+      if @guides[stone] is not none { continue }
+      @guides[stone] = stone
       untried.push(Untried { stone, batch })
     }
   }
 
   @find_footings(terrain, untried, max_steps)
-  near_each.map(near => near.filter_map(stone => @leaders[stone]))
+  near_each.map(near => near.filter_map(stone => @guides[stone]))
 }
 
 // A stone, and the index of the top that it was found beside.
@@ -101,29 +102,29 @@ fn Stones.find_footings(edit self, terrain: Terrain, untried: [Untried], max_ste
   first_steps = parallel.map(untried, item => terrain.climb(@sites[item.stone].place, 1))
 
   // Only the climbs of one batch are compared, so that a long wave doesn't take quadratic time.
-  var leading = List<Size>(), rivals = List<Size>()
+  var guiding = List<Size>(), rivals = List<Size>()
   for index, item in untried {
     if index > 0 and untried[index - 1].batch != item.batch { rivals.clear() }
-    var leader = index
+    var guide = index
     for rival in rivals {
       if distance(first_steps[rival].place, first_steps[index].place) < meeting_distance {
-        leader = rival
+        guide = rival
         break
       }
     }
 
-    @leaders[item.stone] = untried[leader].stone
-    if leader == index {
-      leading.push(index)
+    @guides[item.stone] = untried[guide].stone
+    if guide == index {
+      guiding.push(index)
       rivals.push(index)
     }
   }
 
-  ends = parallel.map(leading, index => {
+  ends = parallel.map(guiding, index => {
     climb_on(terrain, @sites[untried[index].stone].place, first_steps[index], max_steps)
   })
 
-  for order, end in take ends { @footings[untried[leading[order]].stone] = end }
+  for order, end in take ends { @footings[untried[guiding[order]].stone] = end }
 }
 
 fn climb_on(terrain: Terrain, stone: [F64], take climb: Climb, max_steps: Int) -> Top {

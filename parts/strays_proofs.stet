@@ -1,33 +1,27 @@
-// Why leaving out whole groups follows the rule on far points, and splits no earlier peak.
+// Why leaving out whole parties follows the rule on far points, and splits no earlier peak.
 
 part of strays
 
-// Each point has a leader, who is in the same group.
-spec fn are_leaders(leader_of: [Size], point_count: Int) -> Bool {
-  leader_of.size == point_count
-    and every leader in leader_of { leader < point_count and leader_of[leader] == leader }
-}
-
-// Two points are in one group just if they shared a peak at one of these levels.
-spec fn are_grouped_by(leader_of: [Size], earlier: [Grouping]) -> Bool {
-  every a in 0..leader_of.size {
-    every b in 0..leader_of.size { (leader_of[a] == leader_of[b]) == are_bound(a, b, earlier) }
+// Two points are in one party just if they shared a peak at one of these levels.
+spec fn are_joined_by(party_of: [Size], earlier: [Grouping]) -> Bool {
+  every a in 0..party_of.size {
+    every b in 0..party_of.size { (party_of[a] == party_of[b]) == are_bound(a, b, earlier) }
   }
 }
 
-spec fn keeps_near_groups(
+spec fn keeps_near_parties(
   level: Grouping,
   peak: Peak,
-  leader_of: [Size],
+  party_of: [Size],
   axes: [Axis],
   points: [Point],
   limit: F64,
 ) -> Bool {
   every point in peak.members {
-    point < leader_of.size
+    point < party_of.size
       and (not level.unsettled.has(point)) == any other in peak.members {
-        other < leader_of.size
-          and leader_of[other] == leader_of[point]
+        other < party_of.size
+          and party_of[other] == party_of[point]
           and is_near(other, peak, axes, points, limit)
       }
   }
@@ -39,20 +33,18 @@ spec fn keeps_all_together(level: Grouping, earlier: [Grouping]) -> Bool {
   }
 }
 
-proof fn groups_stand_for_history(
+proof fn parties_stand_for_history(
   level: Grouping,
   whole: Grouping,
-  leader_of: [Size],
+  party_of: [Size],
   earlier: [Grouping],
   axes: [Axis],
   points: [Point],
   limit: F64,
 ) {
-  require is_part_of(level, whole),
-    are_grouped_by(leader_of, earlier),
-    leader_of.size == points.size
+  require is_part_of(level, whole), are_joined_by(party_of, earlier), party_of.size == points.size
   require every peak in whole.peaks {
-    keeps_near_groups(level, peak, leader_of, axes, points, limit)
+    keeps_near_parties(level, peak, party_of, axes, points, limit)
   }
 
   claim is_left_from(level, whole, earlier, axes, points, limit)
@@ -74,16 +66,16 @@ proof fn parts_keep_together(
   prove every index, level in levels { is_part_of(level, wholes[index]) }
 }
 
-proof fn groups_climb_together(
-  leader_of: [Size],
+proof fn parties_climb_together(
+  party_of: [Size],
   earlier: [Grouping],
   whole: Grouping,
   point_count: Size,
 ) {
-  require leader_of.size == point_count, whole.places_each_once(point_count)
-  require are_grouped_by(leader_of, earlier), keeps_all_together(whole, earlier)
+  require party_of.size == point_count, whole.places_each_once(point_count)
+  require are_joined_by(party_of, earlier), keeps_all_together(whole, earlier)
 
-  claim whole.keeps_parties(leader_of)
+  claim whole.keeps_parties(party_of)
 
   prove every peak in whole.peaks {
     every member in peak.members {
@@ -96,39 +88,19 @@ proof fn groups_climb_together(
   }
 }
 
-proof fn groups_stay_together(leader_of: [Size], earlier: [Grouping], level: Grouping) {
-  require are_grouped_by(leader_of, earlier),
-    every before in earlier { before.places_each_once(leader_of.size) }
-  require level.places_each_once(leader_of.size), level.keeps_parties(leader_of)
+proof fn parties_stay_together(party_of: [Size], earlier: [Grouping], level: Grouping) {
+  require are_joined_by(party_of, earlier),
+    every before in earlier { before.places_each_once(party_of.size) }
+  require level.places_each_once(party_of.size), level.keeps_parties(party_of)
 
   claim keeps_all_together(level, earlier)
 
   prove every before in earlier {
     every peak in before.peaks { level.keeps_together(peak.members) }
   } by {
-    prove every member in peak.members { member < leader_of.size and level.lists(member) } by {
-      grouping.find_owner(before, leader_of.size, member)
-      grouping.find_owner(level, leader_of.size, member)
-    }
-  }
-}
-
-proof fn labels_follow_groups(level: Grouping, labels: [Size?], leader_of: [Size]) {
-  require labels.size == leader_of.size, level.is_labeled_by(labels), level.keeps_parties(leader_of)
-
-  claim every a in 0..labels.size {
-    every b in 0..labels.size {
-      if leader_of[a] == leader_of[b] { labels[a] == labels[b] }
-    }
-  }
-
-  prove every a in 0..labels.size {
-    every b in 0..labels.size {
-      if leader_of[a] == leader_of[b] and labels[a] is some(index) { labels[b] == index }
-    }
-  } by {
-    if leader_of[a] == leader_of[b] and labels[a] is some(index) {
-      prove index < level.peaks.size and level.peaks[index].members.has(a)
+    prove every member in peak.members { member < party_of.size and level.lists(member) } by {
+      grouping.find_owner(before, party_of.size, member)
+      grouping.find_owner(level, party_of.size, member)
     }
   }
 }
@@ -161,48 +133,48 @@ proof fn tally_is_part(
   }
 }
 
-// A leader is marked just if one of the first `count` points is in its group and near its peak.
-spec fn marks_near_groups(
+// A party is marked just if one of the first `count` points is in it and near its peak.
+spec fn marks_near_parties(
   is_marked: [Bool],
   count: Int,
   peaks: [Peak],
   labels: [Size?],
-  leader_of: [Size],
+  party_of: [Size],
   axes: [Axis],
   points: [Point],
   limit: F64,
 ) -> Bool {
-  count <= labels.size
-    and is_marked.size == labels.size == leader_of.size
-    and every leader in 0..is_marked.size {
-      is_marked[leader] == any point in 0..count {
-        leader_of[point] == leader
-          and labels[point] is some(index)
-          and index < peaks.size
-          and is_near(point, peaks[index], axes, points, limit)
-      }
+  count <= labels.size and labels.size == party_of.size and every party in 0..is_marked.size {
+    is_marked[party] == any point in 0..count {
+      party_of[point] == party
+        and labels[point] is some(index)
+        and index < peaks.size
+        and is_near(point, peaks[index], axes, points, limit)
     }
+  }
 }
 
-proof fn marked_groups_stay(
+proof fn marked_parties_stay(
   level: Grouping,
   whole: Grouping,
   index: Size,
   labels: [Size?],
   stays: [Bool],
-  leader_of: [Size],
+  party_of: [Size],
   axes: [Axis],
   points: [Point],
   limit: F64,
 ) {
-  require index < whole.peaks.size, are_leaders(leader_of, labels.size)
-  require whole.is_labeled_by(labels), whole.keeps_parties(leader_of)
-  require marks_near_groups(stays, labels.size, whole.peaks, labels, leader_of, axes, points, limit)
+  require index < whole.peaks.size,
+    party_of.size == labels.size,
+    every party in party_of { party < stays.size }
+  require whole.is_labeled_by(labels), whole.keeps_parties(party_of)
+  require marks_near_parties(stays, labels.size, whole.peaks, labels, party_of, axes, points, limit)
   require every point, label in labels {
-    level.unsettled.has(point) == (label is none or not stays[leader_of[point]])
+    level.unsettled.has(point) == (label is none or not stays[party_of[point]])
   }
 
-  claim keeps_near_groups(level, whole.peaks[index], leader_of, axes, points, limit)
+  claim keeps_near_parties(level, whole.peaks[index], party_of, axes, points, limit)
 }
 
 pub proof fn members_are_near(
