@@ -3,7 +3,10 @@ import meanshift {
   widths_between,
 }
 import random
-import ./samples { field, line, members, noisy, plane, some_widths, spots, twelve_stops, weighted }
+import ./samples {
+  counts, day_with_rush, field, hours, line, members, minutes, noisy, plane, some_widths, spots,
+  twelve_stops, weighted,
+}
 
 fn barred(least_weight: Int = 0, least_share: F64 = 0.0) -> Options {
   Options { bars: Bars { least_weight, least_share } }
@@ -54,9 +57,8 @@ test "a slight peak's members are listed in rising order with the other unsettle
 
 test "a least share leaves only the rush of a steady day, at any detail" {
   set_time_limit(120s)
-  day = weighted(List.filled_by(1440, i => (F64(i), if 480 <= i <= 509 { 55 } else { 5 })))
   options = Options { ..barred(least_share: 0.25), detail: each(Detail.all) }
-  found = find_peaks([Axis.wrapping(0.0, 1440.0)], day, 10.0, options)
+  found = find_peaks(minutes, day_with_rush(), 10.0, options)
   expect found.peaks.size == 1 and found.peaks[0].position[0].is_near(494.5, 1.0)
 }
 
@@ -88,11 +90,9 @@ test "a refusal says which bar is wrong" {
     == "the least share has to be from 0 to 1, which 1.5 isn't"
 }
 
-fn counts(swept: Sweep) -> List<Size> { swept.levels.map(level => level.peaks.size) }
-
 test "slight peaks can grow into a real one, whose life begins there" {
   points = weighted([(23.5, 2), (0.5, 2), (12.0, 5)])
-  swept = sweep([Axis.wrapping(0.0, 24.0)], points, [0.25, 1.0, 2.0], barred(least_weight: 4))
+  swept = sweep(hours, points, [0.25, 1.0, 2.0], barred(least_weight: 4))
   expect counts(swept) == [1, 2, 2] and swept.suggested().width == 1.0
   expect swept.suggested().peaks.map(peak => (peak.id, peak.members)) == [(0, [2]), (1, [0, 1])]
   expect swept.lives == [
@@ -302,6 +302,6 @@ test "the bars leave the twelve stops and the one rush of README.md's noisy data
     (F64(minute), rng.below(11) + if 480 <= minute < 510 { 50 } else { 0 })
   }))
 
-  day = find_peaks([Axis.wrapping(0.0, 1440.0)], calls, 10.0, barred(least_share: 0.25))
+  day = find_peaks(minutes, calls, 10.0, barred(least_share: 0.25))
   expect day.peaks.map(peak => peak.position[0].round()) == [494.0] and day.slight_peaks.size == 27
 }

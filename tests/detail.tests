@@ -1,6 +1,6 @@
 import meanshift { Axis, Detail, Options, Point, find_peaks, sweep }
 import random
-import ./samples { at, line, members }
+import ./samples { at, counts, line, members }
 
 // One crowd lies across midnight, and the other is around noon.
 fn two_crowds(seed: u32) -> List<Point> {
@@ -38,5 +38,5 @@ test "only points in one cell are made to climb together" {
 
 test "a sweep takes the detail too" {
   swept = sweep(axes, two_crowds(1), [0.5, 1.0, 2.0, 20.0], Options { detail: :rough })
-  expect swept.levels.map(level => level.peaks.size) == [2, 2, 2, 1]
+  expect counts(swept) == [2, 2, 2, 1]
 }

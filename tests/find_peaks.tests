@@ -1,6 +1,6 @@
 import meanshift { Axis, Detail, Options, Point, Problem, find_peaks }
 import random
-import ./samples { at, clumps, line, members, plane, spots, weighted }
+import ./samples { at, clumps, line, members, plane, spots, weighted, weights }
 
 test "two crowds give two peaks, the heavier first" {
   found = find_peaks(line, at([0.0, 10.0, 0.4, 10.5, 9.5]), 1.0)
@@ -46,7 +46,7 @@ test "points that run out of steps are unsettled, with their weight" {
 
 test "the largest total weight is kept exactly" {
   found = find_peaks(line, weighted([(0.0, Int.max_value() - 1), (0.5, 1)]), 1.0)
-  expect found.peaks.map(peak => peak.weight) == [Int.max_value()]
+  expect weights(found) == [Int.max_value()]
 }
 
 test "evenly spaced points give one peak, and not one for each" {
@@ -102,7 +102,7 @@ test "a width that floats can't measure the points in is refused" {
 
 test "a point that's balanced in a valley isn't a peak" {
   found = find_peaks(line, weighted([(0.0, 100), (2.0, 1), (4.0, 100)]), 1.0)
-  expect found.peaks.map(peak => peak.weight) == [101, 100]
+  expect weights(found) == [101, 100]
 }
 
 test "points that climb to a saddle go on to a peak" {
@@ -114,7 +114,7 @@ test "points that climb to a saddle go on to a peak" {
     Point { position: [y, -x] },
   ]
 
-  expect find_peaks(plane, points, 1.0).peaks.map(peak => peak.weight) == [102, 100]
+  expect weights(find_peaks(plane, points, 1.0)) == [102, 100]
 }
 
 test "a refusal says what's wrong, and where" {
@@ -133,7 +133,7 @@ test "a saddle isn't a peak, whichever way it faces" {
       Point { position: [-x, -y], weight: 100 },
     ]
 
-    expect find_peaks(plane, points, 1.0).peaks.map(peak => peak.weight) == [101, 100]
+    expect weights(find_peaks(plane, points, 1.0)) == [101, 100]
   }
 }
 

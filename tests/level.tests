@@ -2,18 +2,13 @@
 
 import meanshift { Axis, Grouping, Point, find_peaks, sweep }
 import random
-import ./samples { at, clumps, line, members, plane, spots, weighted }
-
-const minutes: List<Axis> = [Axis.wrapping(0.0, 1440.0)]
-
-fn day(weight_at: fn(Int) -> Int) -> List<Point> {
-  List.filled_by(1440, minute => Point { position: [F64(minute)], weight: weight_at(minute) })
+import ./samples {
+  at, clumps, counts, day_with_rush, line, members, minutes, plane, spots, ticks_with_rush,
+  weighted, weights,
 }
 
-fn weights(found: Grouping) -> List<Int> { found.peaks.map(peak => peak.weight) }
-
 // Each of the rows repeats along the first axis for 20 widths, and is `rise` times as heavy at 7.
-fn floor_with_hill(rows: [List<F64>], spacing: F64, rise: Int) -> List<Point> {
+fn rows_with_hill(rows: [List<F64>], spacing: F64, rise: Int) -> List<Point> {
   var points = List<Point>(), x = 7.0 - (7.0 / spacing).floor() * spacing
   while x < 20.0 {
     weight = if x.is_near(7.0, 1e-6) { rise } else { 1 }
@@ -44,14 +39,13 @@ fn expect_only_the_hill(points: [Point]) {
 }
 
 test "the level floor beside a hill isn't a peak, and its points are unsettled" {
-  found = find_peaks(minutes, day(minute => if 480 <= minute <= 509 { 55 } else { 5 }), 10.0)
+  found = find_peaks(minutes, day_with_rush(), 10.0)
   expect spots(found) == [494.5] and weights(found) == [2010] and found.unsettled_weight == 6690
   expect found.peaks[0].members == List.filled_by(102, index => 444 + index)
 }
 
 test "no width makes a peak of the floor" {
-  points = day(minute => if 480 <= minute <= 509 { 55 } else { 5 })
-  found = find_peaks(minutes, points, each(2.0, 3.0, 30.0, 100.0, 170.0))
+  found = find_peaks(minutes, day_with_rush(), each(2.0, 3.0, 30.0, 100.0, 170.0))
   expect found.peaks.size == 1 and 480.0 <= found.peaks[0].position[0] <= 509.0
 }
 
@@ -134,9 +128,8 @@ test "the floor of a day with one busy spell is never a peak" (
 }
 
 test "points that reach a plateau at a later width join its one peak" {
-  points = day(minute => if 480 <= minute <= 509 { 55 } else { 5 })
-  swept = sweep(minutes, points, [2.0, 2.3, 3.0, 10.0])
-  expect swept.levels.map(level => level.peaks.size) == [1, 1, 1, 1] and swept.lives.size == 1
+  swept = sweep(minutes, day_with_rush(), [2.0, 2.3, 3.0, 10.0])
+  expect counts(swept) == [1, 1, 1, 1] and swept.lives.size == 1
 }
 
 test "equal points share a peak up to a width apart, and keep their own well beyond that" {
@@ -146,17 +139,17 @@ test "equal points share a peak up to a width apart, and keep their own well bey
 }
 
 test "equally high ridges stay apart if there's a dip between them" {
-  points = floor_with_hill([[0.0], [1.95]], 0.5, 1)
+  points = rows_with_hill([[0.0], [1.95]], 0.5, 1)
   expect weights(find_peaks(plane, points, 1.0)) == [40, 40]
 }
 
 test "a broad floor that lies at a slant isn't a peak" {
-  expect_only_the_hill(turned(floor_with_hill(band(8, 0.7), 0.7, 9), 0.6))
+  expect_only_the_hill(turned(rows_with_hill(band(8, 0.7), 0.7, 9), 0.6))
 }
 
 // Between the floor's end and the hill, the ground rises all the way, but in one place very gently.
 test "a shoulder that lies at a slant isn't a peak" {
-  expect_only_the_hill(turned(floor_with_hill(band(4, 0.6), 0.6, 20), 4.0))
+  expect_only_the_hill(turned(rows_with_hill(band(4, 0.6), 0.6, 20), 4.0))
 }
 
 // A number from `low` to `high`.
@@ -171,13 +164,13 @@ test "a floor of any breadth, at any angle, has no peak but its hill" (
 ) {
   set_time_limit(120s)
   section = band(1 + rows % 8, between(0.3, 0.75, gap))
-  points = floor_with_hill(section, between(0.5, 0.8, spacing), 2 + Int(rise))
+  points = rows_with_hill(section, between(0.5, 0.8, spacing), 2 + Int(rise))
   expect_only_the_hill(turned(points, between(0.0, 6.3, angle)))
 }
 
 test "a floor that runs between its rows of points isn't a peak" {
   rows: List<List<F64>> = [[0.0, 0.0], [0.0, 1.5], [1.5, 0.0], [1.5, 1.5]]
-  expect_only_the_hill(floor_with_hill(rows, 0.5, 9))
+  expect_only_the_hill(rows_with_hill(rows, 0.5, 9))
 }
 
 test "a floor with any cross-section has peaks only at its hill" (
@@ -195,14 +188,13 @@ test "a floor with any cross-section has peaks only at its hill" (
     [row.map(x => x * radius / length), row.map(x => -x * radius / length)]
   })
 
-  points = floor_with_hill(rows, between(0.5, 0.75, spacing), 2 + Int(rise))
+  points = rows_with_hill(rows, between(0.5, 0.75, spacing), 2 + Int(rise))
   found = find_peaks(List.filled(1 + axis_count, Axis.straight()), points, 1.0)
   expect not found.peaks.is_empty() and spots(found).all(x => x == 7.0)
 }
 
 test "a steady busy spell is one peak when the width is close to the spacing" {
-  points = day(minute => if 480 <= minute <= 509 { 55 } else { 5 })
-  expect find_peaks(minutes, points, each(1.0, 1.5, 1.9)).peaks.size == 1
+  expect find_peaks(minutes, day_with_rush(), each(1.0, 1.5, 1.9)).peaks.size == 1
 }
 
 test "hourly counts at a width of one hour have no peaks on their floor" {
@@ -227,23 +219,19 @@ test "a plateau of points up to a width apart is one peak, and its floor is none
 }
 
 test "the points at the rim of a slanted plateau belong to it" {
-  points = turned(floor_with_hill(band(each(4, 8), 0.7), 0.6, 1), 3.8)
+  points = turned(rows_with_hill(band(each(4, 8), 0.7), 0.6, 1), 3.8)
   expect weights(find_peaks(plane, points, 1.0)) == [points.size]
 }
 
-// These are microseconds since 1970.
 test "the floor beside a hill isn't a peak when the values are timestamps" {
-  points = weighted(List.filled_by(300, tick => {
-    (1.8e15 + F64(tick), if 100 <= tick <= 109 { 55 } else { 5 })
-  }))
-
+  points = ticks_with_rush()
   expect find_peaks(line, points, 10.0).peaks.map(peak => peak.position[0]) == [1.8e15 + 104.5]
 }
 
 // A light ridge along the first axis, and a heavy one that's `gap` beside it.
 fn two_ridges(gap: F64) -> List<Point> {
-  floor_with_hill([[0.0]], 0.5, 1)
-    + floor_with_hill([[gap]], 0.5, 1).map(point => Point { ..point, weight: 200 })
+  rows_with_hill([[0.0]], 0.5, 1)
+    + rows_with_hill([[gap]], 0.5, 1).map(point => Point { ..point, weight: 200 })
 }
 
 test "a weightless point across a valley doesn't take away a plateau's peak" {

@@ -2,7 +2,7 @@
 
 import meanshift { Axis, Grouping, Point, find_peaks }
 import random
-import ./samples { line, weighted }
+import ./samples { line, weighted, weights }
 
 // Lays points that have one number along a direction, and groups them at a width of 1.
 fn find_along(direction: [F64], points: [Point]) -> Grouping {
@@ -16,17 +16,17 @@ fn find_along(direction: [F64], points: [Point]) -> Grouping {
 
 fn valley(gap: F64) -> List<Point> { weighted([(-gap, 100), (0.0, 1), (gap, 100)]) }
 
-fn floor_with_hill(rise: Int) -> List<Point> {
+fn line_with_hill(rise: Int) -> List<Point> {
   weighted(List.filled_by(60, step => (F64(step) / 3.0, if step == 30 { rise } else { 1 })))
 }
 
 test "a saddle along the diagonal of many axes isn't a peak" {
   found = find_along(List.filled(each(32, 256), 1.0), valley(1.05))
-  expect found.peaks.map(peak => peak.weight) == [101, 100]
+  expect weights(found) == [101, 100]
 }
 
 test "a floor along the diagonal of many axes isn't a peak" {
-  found = find_along(List.filled(each(16, 64), 1.0), floor_with_hill(9))
+  found = find_along(List.filled(each(16, 64), 1.0), line_with_hill(9))
   expect found.peaks.size == 1 and found.peaks[0].members.has(30)
 }
 
@@ -39,7 +39,7 @@ test "a line has the same peaks in any number of axes" (seed: u32, extra_axes: u
     (1.0 + rng.float() / 4.0) * if rng.below(2) == 0 { 1.0 } else { -1.0 }
   })
 
-  points = each(valley(1.05 + F64(shape) / 256.0), floor_with_hill(2 + Int(shape)))
+  points = each(valley(1.05 + F64(shape) / 256.0), line_with_hill(2 + Int(shape)))
   expected = find_peaks(line, points, 1.0).peaks
   found = find_along(direction, points).peaks
   expect found.size == expected.size

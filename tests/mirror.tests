@@ -2,9 +2,7 @@
 
 import meanshift { Axis, Life, Point, Sweep, find_peaks, sweep }
 import random
-import ./samples { line, nearly_level, runs_of, weighted }
-
-fn counts(swept: Sweep) -> List<Size> { swept.levels.map(level => level.peaks.size) }
+import ./samples { counts, line, nearly_level, runs_of, weighted }
 
 test "a plateau lives as long on either side of a heavy point" {
   points = runs_of([(30, 10)]) + weighted([(each(-5.0, 34.0), 1000)])

@@ -3,9 +3,7 @@
 import math
 import meanshift { Axis, Point, find_peaks, sweep }
 import random
-import ./samples { line, nearly_level, runs_of, spots, weighted }
-
-const minutes: List<Axis> = [Axis.wrapping(0.0, 1440.0)]
+import ./samples { counts, hours, line, minutes, nearly_level, runs_of, spots, weighted }
 
 fn shift_with_busiest_minute() -> List<Point> {
   weighted(List.filled_by(240, index => (F64(480 + index), if index == 120 { 1001 } else { 1000 })))
@@ -19,7 +17,7 @@ test "a crowd whose top is just above level has a peak there" {
 test "a crowd whose top is just above level has one life" {
   set_time_limit(120s)
   swept = sweep(minutes, shift_with_busiest_minute(), [5.0, 10.0, 15.0, 20.0, 30.0])
-  expect swept.levels.map(level => level.peaks.size) == [1, 1, 1, 1, 1]
+  expect counts(swept) == [1, 1, 1, 1, 1]
   expect swept.lives.map(life => life.fate) == [:survived]
 }
 
@@ -66,7 +64,7 @@ test "every top that leads nowhere higher has a peak" (seed: u32) {
 }
 
 test "the quietest hour of the night isn't a peak" {
-  found = find_peaks([Axis.wrapping(0.0, 24.0)], runs_of([(7, 1), (17, each(2, 10))]), 1.0)
+  found = find_peaks(hours, runs_of([(7, 1), (17, each(2, 10))]), 1.0)
   expect found.peaks.size == 1 and 7.0 <= found.peaks[0].position[0] <= 23.0
 }
 

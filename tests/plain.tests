@@ -43,9 +43,9 @@ fn end_of_climb(axes: [PlainAxis], points: [Point], start: [F64], width: F64) ->
   }
 }
 
-// Whether a top is so slight that a climb from right beside it goes elsewhere. NOTES.md lets the
+// Whether a top is so narrow that a climb from right beside it goes elsewhere. NOTES.md lets the
 // package pass over those.
-fn is_slight(axes: [PlainAxis], points: [Point], top: [F64], width: F64) -> Bool {
+fn is_narrow_bump(axes: [PlainAxis], points: [Point], top: [F64], width: F64) -> Bool {
   for k, axis in axes {
     for side in [-1.0, 1.0] {
       var beside = copy top
@@ -77,7 +77,7 @@ fn expect_agreement(axes: [PlainAxis], points: [Point], width: F64) {
     expect ends.any(end => widths_apart(axes, end, peak.position, width) < 1.0 / 32.0)
     for end in ends {
       expect widths_apart(axes, end, peak.position, width) < 0.5
-        or is_slight(axes, points, end, width)
+        or is_narrow_bump(axes, points, end, width)
     }
 
     density = math.sum_of(points, point => bump(axes, point, peak.position, width, 9))
@@ -101,10 +101,10 @@ test "each point ends where a plain climb takes it" (seed: u32) {
   expect_agreement(axes, clumps(seed, axes.size, 45), each(0.4, 1.2))
 }
 
-test "a slight bump is passed over" {
+test "a narrow bump is passed over" {
   axes = [straight, PlainAxis { unit: 2.0, period: none }]
   points = clumps(2097161, 2, 45)
-  expect is_slight(axes, points, end_of_climb(axes, points, [0.0, 6.72], 0.4), 0.4)
+  expect is_narrow_bump(axes, points, end_of_climb(axes, points, [0.0, 6.72], 0.4), 0.4)
   expect_agreement(axes, points, 0.4)
 }
 

@@ -1,10 +1,12 @@
 // Helpers that the other tests share.
 
-import meanshift { Axis, Grouping, Point }
+import meanshift { Axis, Grouping, Point, Sweep }
 import random
 
 pub const line: List<Axis> = [Axis.straight()]
 pub const plane: List<Axis> = [Axis.straight(), Axis.straight()]
+pub const hours: List<Axis> = [Axis.wrapping(0.0, 24.0)]
+pub const minutes: List<Axis> = [Axis.wrapping(0.0, 1440.0)]
 
 pub fn at(xs: [F64]) -> List<Point> { xs.map(x => Point { position: [x] }) }
 
@@ -13,6 +15,11 @@ pub fn weighted(pairs: [(F64, Int)]) -> List<Point> {
 }
 
 pub fn members(grouping: Grouping) -> List<List<Size>> { grouping.peaks.map(peak => peak.members) }
+
+pub fn weights(grouping: Grouping) -> List<Int> { grouping.peaks.map(peak => peak.weight) }
+
+// The number of peaks at each width.
+pub fn counts(swept: Sweep) -> List<Size> { swept.levels.map(level => level.peaks.size) }
 
 // The first number of each peak's position, to two places.
 pub fn spots(grouping: Grouping) -> List<F64> {
@@ -57,8 +64,18 @@ pub fn twelve_stops(edit rng: random.Rng) -> List<Point> {
 
 // Counts in the bins from 0 up, as runs of equal ones. Each pair is a run's length and its count.
 pub fn runs_of(runs: [(Int, Int)]) -> List<Point> {
-  counts = runs.flat_map(((length, count)) => List.filled(length, count))
-  weighted(List.filled_by(counts.size, index => (F64(index), counts[index])))
+  bins = runs.flat_map(((length, count)) => List.filled(length, count))
+  weighted(List.filled_by(bins.size, index => (F64(index), bins[index])))
+}
+
+// A steady day in minutes, with a rush from minute 480 to 509.
+pub fn day_with_rush() -> List<Point> { runs_of([(480, 5), (30, 55), (930, 5)]) }
+
+// A steady count with a short rush, at timestamps that are microseconds since 1970.
+pub fn ticks_with_rush() -> List<Point> {
+  weighted(List.filled_by(300, tick => {
+    (1.8e15 + F64(tick), if 100 <= tick <= 109 { 55 } else { 5 })
+  }))
 }
 
 // Bumps, valleys and steps that differ by a count or two. The largest counts make those about as

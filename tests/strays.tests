@@ -2,12 +2,11 @@ import math { pi }
 import meanshift { Axis, Bars, Detail, Grouping, Life, Options, Point, Problem, find_peaks, sweep }
 import random
 import ./samples {
-  at, field, line, members, noisy, plane, some_widths, spots, twelve_stops, weighted,
+  at, field, hours, line, members, noisy, plane, some_widths, spots, twelve_stops, weighted,
+  weights,
 }
 
 fn up_to(greatest_distance: F64) -> Options { Options { greatest_distance } }
-
-fn weights(grouping: Grouping) -> List<Int> { grouping.peaks.map(peak => peak.weight) }
 
 test "a far point is left out, and still pulls" {
   points = weighted([(0.0, 10), (0.2, 10), (2.5, 1)])
@@ -49,16 +48,16 @@ test "a peak with no members left doesn't set the share" {
 
 test "the greatest distance reaches across a wraparound" {
   points = weighted([(23.75, 10), (0.25, 10), (2.0, 1)])
-  expect members(find_peaks([Axis.wrapping(0.0, 24.0)], points, 1.0, up_to(1.0))) == [[0, 1]]
+  expect members(find_peaks(hours, points, 1.0, up_to(1.0))) == [[0, 1]]
 }
 
 test "on a wrapping axis, the greatest distance is a chord" {
   // The chord between opposite hours is 7.64.
-  (clock, points) = ([Axis.wrapping(0.0, 24.0)], weighted([(0.0, 100), (12.0, 1)]))
-  expect spots(find_peaks(clock, points, 30.0)) == [0.0]
-  expect members(find_peaks(clock, points, 30.0, up_to(8.0))) == [[0, 1]]
+  points = weighted([(0.0, 100), (12.0, 1)])
+  expect spots(find_peaks(hours, points, 30.0)) == [0.0]
+  expect members(find_peaks(hours, points, 30.0, up_to(8.0))) == [[0, 1]]
 
-  tight = find_peaks(clock, points, 30.0, up_to(7.5))
+  tight = find_peaks(hours, points, 30.0, up_to(7.5))
   expect members(tight) == [[0]] and tight.unsettled == [1]
 }
 

@@ -1,7 +1,7 @@
 import meanshift {
   Axis, Detail, Life, Options, Point, Run, Sweep, find_peaks, sweep, widths_between,
 }
-import ./samples { at, clumps, line, members, plane, spots, weighted }
+import ./samples { at, clumps, counts, hours, line, members, plane, spots, weighted }
 
 test "near peaks merge before far ones, and the heavier lives on" {
   swept = sweep(line, weighted([(0.0, 1), (2.0, 2), (20.0, 4)]), [0.25, 0.5, 2.0, 4.0, 16.0])
@@ -28,7 +28,7 @@ test "a peak keeps its id when it overtakes another" {
 }
 
 test "peaks merge across the wraparound" {
-  swept = sweep([Axis.wrapping(0.0, 24.0)], at([23.0, 1.0, 6.0]), [0.3, 1.3])
+  swept = sweep(hours, at([23.0, 1.0, 6.0]), [0.3, 1.3])
   expect members(swept.levels[1]) == [[0, 1], [2]]
 }
 
@@ -58,7 +58,7 @@ test "the largest total weight is kept exactly as peaks merge" {
 
 test "a sweep of no points has empty levels" {
   swept = sweep(plane, [], [1.0, 2.0])
-  expect swept.levels.map(level => level.peaks.size) == [0, 0] and swept.lives.is_empty()
+  expect counts(swept) == [0, 0] and swept.lives.is_empty()
 }
 
 // Checks each life against the levels themselves.
@@ -118,7 +118,7 @@ test "each peak of a sweep is one that its width has on its own" {
 
 test "the suggested width is the middle of the longest run" {
   swept = sweep(line, at([0.0, 1.0, 100.0, 101.0]), widths_between(0.125, 128.0, 11))
-  expect swept.levels.map(level => level.peaks.size) == [4, 4, 4, 2, 2, 2, 2, 2, 2, 1, 1]
+  expect counts(swept) == [4, 4, 4, 2, 2, 2, 2, 2, 2, 1, 1]
   expect swept.longest_run == Run { first: 3, last: 8 }
   expect swept.suggested().width.is_near(4.0, 1e-9)
     and members(swept.suggested()) == [[0, 1], [2, 3]]
@@ -133,7 +133,7 @@ test "a run's length is its number of widths, and the narrowest wins a tie" {
 
 test "a run of widths where nothing settles doesn't win" {
   swept = sweep(line, at([0.0, 2.0]), [0.1, 1.0, 1.01, 1.02], Options { max_steps: 5 })
-  expect swept.levels.map(level => level.peaks.size) == [2, 0, 0, 0]
+  expect counts(swept) == [2, 0, 0, 0]
   expect swept.suggested().width == 0.1
 }
 

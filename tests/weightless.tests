@@ -2,7 +2,7 @@
 
 import meanshift { Axis, Bars, Detail, Grouping, Options, Point, find_peaks, sweep }
 import random
-import ./samples { at, line, members, plane, weighted }
+import ./samples { at, line, members, plane, ticks_with_rush, weighted, weights }
 
 const torus: List<Axis> = [Axis.wrapping(0.0, 12.0), Axis.wrapping(0.0, 12.0)]
 
@@ -34,10 +34,7 @@ test "a peak that has only a weightless member left doesn't set the share" {
 }
 
 test "a weightless point at 0 doesn't roughen a floor of timestamps" {
-  points = weighted(List.filled_by(300, tick => {
-    (1.8e15 + F64(tick), if 100 <= tick <= 109 { 55 } else { 5 })
-  }))
-
+  points = ticks_with_rush()
   expect members(find_peaks(line, points + weighted([(0.0, 0)]), 10.0))
     == members(find_peaks(line, points, 10.0))
 }
@@ -101,7 +98,7 @@ fn triangle(radius: F64) -> List<Point> {
 
 test "a weightless point that reaches a top of its own makes a peak of weight 0" {
   found = find_peaks(plane, triangle(1.31) + [bin(0, 0, 0)], 1.0)
-  expect found.peaks.map(peak => peak.weight) == [1, 1, 1, 0]
+  expect weights(found) == [1, 1, 1, 0]
 }
 
 test "a peak of weight 0 is slight under any least weight above 0" {
@@ -119,6 +116,6 @@ test "weightless points on a ridge of their own share a peak in their middle" {
 
   weightless = [6.0, 7.0, 8.0].map(x => Point { position: [x, 0.0, 0.0], weight: 0 })
   found = find_peaks(List.filled(3, Axis.straight()), rows + weightless, 1.0)
-  expect found.peaks.map(peak => peak.weight) == [40, 40, 40, 0]
+  expect weights(found) == [40, 40, 40, 0]
   expect found.peaks[3].members == [120, 121, 122] and found.peaks[3].position[0].is_near(7.0, 0.01)
 }

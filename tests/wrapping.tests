@@ -1,7 +1,5 @@
 import meanshift { Axis, Detail, Options, Point, find_peaks }
-import ./samples { at, clumps, line, members, spots, weighted }
-
-const hours: List<Axis> = [Axis.wrapping(0.0, 24.0)]
+import ./samples { at, clumps, hours, line, members, minutes, spots, weighted, weights }
 
 fn hours_apart(a: F64, b: F64) -> F64 { min((a - b).floor_mod(24.0), (b - a).floor_mod(24.0)) }
 
@@ -119,8 +117,8 @@ test "a shoulder isn't a peak, whichever way the clock is turned" {
 }
 
 test "a day that's equally busy in every minute has one peak" {
-  minutes = at(List.filled_by(1440, minute => F64(minute)))
-  expect find_peaks([Axis.wrapping(0.0, 1440.0)], minutes, 3.0).peaks.size == 1
+  day = at(List.filled_by(1440, minute => F64(minute)))
+  expect find_peaks(minutes, day, 3.0).peaks.size == 1
 }
 
 test "a valley isn't a peak at any time of day" {
@@ -129,6 +127,6 @@ test "a valley isn't a peak at any time of day" {
   for quarter in 0..96 {
     hour = F64(quarter) / 4.0
     points = weighted([(hour - gap, 1000), (hour, 1), (hour + gap, 1000)])
-    expect find_peaks(hours, points, width).peaks.map(peak => peak.weight) == [1001, 1000]
+    expect weights(find_peaks(hours, points, width)) == [1001, 1000]
   }
 }
