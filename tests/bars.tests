@@ -1,5 +1,5 @@
 import meanshift {
-  Axis, Bars, Detail, Grouping, Life, Options, Peak, Point, Problem, Sweep, find_peaks, sweep,
+  Bars, Detail, Grouping, Life, Options, Peak, Point, Problem, Sweep, find_peaks, sweep,
   widths_between,
 }
 import random

@@ -33,11 +33,6 @@ test "with no axes, all the points are at one place" {
   expect members(find_peaks([], List.filled(2, Point { position: [] }), 1.0)) == [[0, 1]]
 }
 
-test "a weightless point follows the others, or is unsettled if none is in reach" {
-  found = find_peaks(line, weighted([(0.0, 2), (3.0, 0), (30.0, 0)]), 1.0)
-  expect members(found) == [[0, 1]] and spots(found) == [0.0] and found.unsettled == [2]
-}
-
 test "points that run out of steps are unsettled, with their weight" {
   points = weighted([(0.0, 2), (1.8, 2), (50.0, 3)])
   found = find_peaks(line, points, 1.0, Options { max_steps: 3 })
@@ -47,10 +42,6 @@ test "points that run out of steps are unsettled, with their weight" {
 test "the largest total weight is kept exactly" {
   found = find_peaks(line, weighted([(0.0, Int.max_value() - 1), (0.5, 1)]), 1.0)
   expect weights(found) == [Int.max_value()]
-}
-
-test "evenly spaced points give one peak, and not one for each" {
-  expect find_peaks(line, at(List.filled_by(100, i => F64(i))), 3.0).peaks.size == 1
 }
 
 test "a peak is never outside the points" (tenths: u8) {

@@ -1,6 +1,6 @@
 // Mirrored data gets the same peak counts and suggestion, apart from exact ties.
 
-import meanshift { Axis, Life, Point, Sweep, find_peaks, sweep }
+import meanshift { Axis, Life, Point, find_peaks, sweep }
 import random
 import ./samples { counts, line, nearly_level, runs_of, weighted }
 
@@ -47,17 +47,4 @@ test "a table's busy block has its peak in the middle, and so does its mirror im
   expect found.peaks.map(peak => peak.position.map(x => x.round_to(1))) == [[middle, 2.0]]
   expect found.peaks[0].members.count(member => points[member].weight == 10) == 12
   expect found.peaks[0].weight == 178
-}
-
-test "a plateau's peak is in its middle, with or without ripple" {
-  found = find_peaks(line, runs_of([(61, 1)]), each(1.0, 1.19, 1.5, 3.0, 6.0))
-  expect found.peaks.size == 1 and found.peaks[0].position[0].is_near(30.0, 0.5)
-}
-
-test "a level ring's peak is on its far side from the other points" {
-  hill = F64(each(0, 5, 17))
-  ring = List.filled_by(24, hour => Point { position: [F64(hour), 0.0] })
-  axes = [Axis.wrapping(0.0, 24.0), Axis.straight()]
-  found = find_peaks(axes, ring + [Point { position: [hill, 30.0] }], 2.0)
-  expect found.peaks[0].position[0].is_near((hill + 12.0).floor_mod(24.0), 0.01)
 }

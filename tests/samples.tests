@@ -86,3 +86,30 @@ pub fn nearly_level(edit rng: random.Rng) -> List<Point> {
     (if rng.below(3) == 0 { 1 } else { 6 + rng.below(14) }, base + rng.below(3))
   }))
 }
+
+// Each of the rows repeats along the first axis for 20 widths, and is `rise` times as heavy at 7.
+pub fn rows_with_hill(rows: [List<F64>], spacing: F64, rise: Int) -> List<Point> {
+  var points = List<Point>(), x = 7.0 - (7.0 / spacing).floor() * spacing
+  while x < 20.0 {
+    weight = if x.is_near(7.0, 1e-6) { rise } else { 1 }
+    for row in rows { points.push(Point { position: [x] + row, weight }) }
+    x += spacing
+  }
+
+  points
+}
+
+pub fn band(row_count: Size, gap: F64) -> List<List<F64>> {
+  List.filled_by(row_count, row => [F64(row) * gap])
+}
+
+pub fn turned(points: [Point], angle: F64) -> List<Point> {
+  points.map(point => {
+    (x, y) = (point.position[0], point.position[1])
+    position: List<F64> = [x * angle.cos() - y * angle.sin(), x * angle.sin() + y * angle.cos()]
+    Point { ..point, position }
+  })
+}
+
+// A number from `low` to `high`.
+pub fn between(low: F64, high: F64, drawn: u8) -> F64 { low + (high - low) * F64(drawn) / 255.0 }

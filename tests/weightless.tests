@@ -2,7 +2,10 @@
 
 import meanshift { Axis, Bars, Detail, Grouping, Options, Point, find_peaks, sweep }
 import random
-import ./samples { at, line, members, plane, ticks_with_rush, weighted, weights }
+import ./samples {
+  at, between, clumps, line, members, plane, rows_with_hill, spots, ticks_with_rush, weighted,
+  weights,
+}
 
 const torus: List<Axis> = [Axis.wrapping(0.0, 12.0), Axis.wrapping(0.0, 12.0)]
 
@@ -12,6 +15,11 @@ fn with_empty_bins(points: [Point]) -> List<Point> {
   points + List
     .filled_by(144, index => bin(index % 12, index / 12, 0))
     .filter(empty => not points.any(point => point.position == empty.position))
+}
+
+test "a weightless point follows the others, or is unsettled if none is in reach" {
+  found = find_peaks(line, weighted([(0.0, 2), (3.0, 0), (30.0, 0)]), 1.0)
+  expect members(found) == [[0, 1]] and spots(found) == [0.0] and found.unsettled == [2]
 }
 
 test "an empty bin doesn't make a peak of a row that leads to a hill" {
@@ -37,6 +45,30 @@ test "a weightless point at 0 doesn't roughen a floor of timestamps" {
   points = ticks_with_rush()
   expect members(find_peaks(line, points + weighted([(0.0, 0)]), 10.0))
     == members(find_peaks(line, points, 10.0))
+}
+
+// A light ridge along the first axis, and a heavy one that's `gap` beside it.
+fn two_ridges(gap: F64) -> List<Point> {
+  rows_with_hill([[0.0]], 0.5, 1)
+    + rows_with_hill([[gap]], 0.5, 1).map(point => Point { ..point, weight: 200 })
+}
+
+test "a weightless point across a valley doesn't take away a plateau's peak" {
+  points = two_ridges(3.6) + [Point { position: [10.0, 0.96], weight: 0 }]
+  expect weights(find_peaks(plane, points, 1.0)) == [8000, 40]
+}
+
+test "weightless points don't change how the others are grouped" (seed: u32, gap: u8) {
+  var rng = random.new(seed)
+  points = each(two_ridges(between(3.4, 4.0, gap)), clumps(seed, 2, 20))
+  weightless = List.filled_by(20, _ => {
+    Point { position: [rng.float() * 20.0, rng.float() * 4.0], weight: 0 }
+  })
+
+  with_them = members(find_peaks(plane, points + weightless, 1.0))
+    .map(group => group.filter(member => member < points.size))
+    .filter(group => not group.is_empty())
+  expect with_them.sorted() == members(find_peaks(plane, points, 1.0)).sorted()
 }
 
 // The peaks that have any of the first `count` points, with just those as members.

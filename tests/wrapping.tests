@@ -1,5 +1,5 @@
 import meanshift { Axis, Detail, Options, Point, find_peaks }
-import ./samples { at, clumps, hours, line, members, minutes, spots, weighted, weights }
+import ./samples { at, clumps, hours, line, members, spots, weighted, weights }
 
 fn hours_apart(a: F64, b: F64) -> F64 { min((a - b).floor_mod(24.0), (b - a).floor_mod(24.0)) }
 
@@ -114,11 +114,6 @@ test "a shoulder isn't a peak, whichever way the clock is turned" {
   points = clumps(7, 1, 30).map(point => Point { ..point, position: [point.position[0] + shift] })
   found = find_peaks(hours, points, 0.8)
   expect found.peaks.size == 2 and hours_apart(found.peaks[1].position[0], 4.71 + shift) < 0.01
-}
-
-test "a day that's equally busy in every minute has one peak" {
-  day = at(List.filled_by(1440, minute => F64(minute)))
-  expect find_peaks(minutes, day, 3.0).peaks.size == 1
 }
 
 test "a valley isn't a peak at any time of day" {

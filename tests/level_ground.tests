@@ -1,34 +1,11 @@
-// Level ground is a peak only if it leads nowhere higher.
+// A crowd has a peak however nearly level its top is, and ground that leads higher never is one.
 
-import meanshift { Axis, Grouping, Point, find_peaks, sweep }
+import math
+import meanshift { Axis, Point, find_peaks, sweep }
 import random
 import ./samples {
-  at, clumps, counts, day_with_rush, line, members, minutes, plane, spots, ticks_with_rush,
-  weighted, weights,
-}
-
-// Each of the rows repeats along the first axis for 20 widths, and is `rise` times as heavy at 7.
-fn rows_with_hill(rows: [List<F64>], spacing: F64, rise: Int) -> List<Point> {
-  var points = List<Point>(), x = 7.0 - (7.0 / spacing).floor() * spacing
-  while x < 20.0 {
-    weight = if x.is_near(7.0, 1e-6) { rise } else { 1 }
-    for row in rows { points.push(Point { position: [x] + row, weight }) }
-    x += spacing
-  }
-
-  points
-}
-
-fn band(row_count: Size, gap: F64) -> List<List<F64>> {
-  List.filled_by(row_count, row => [F64(row) * gap])
-}
-
-fn turned(points: [Point], angle: F64) -> List<Point> {
-  points.map(point => {
-    (x, y) = (point.position[0], point.position[1])
-    position: List<F64> = [x * angle.cos() - y * angle.sin(), x * angle.sin() + y * angle.cos()]
-    Point { ..point, position }
-  })
+  at, band, between, counts, day_with_rush, hours, line, minutes, nearly_level, plane,
+  rows_with_hill, runs_of, spots, ticks_with_rush, turned, weighted, weights,
 }
 
 fn expect_only_the_hill(points: [Point]) {
@@ -97,18 +74,6 @@ test "a level plain around a hill isn't a peak" {
   expect found.peaks.size == 1 and found.peaks[0].members.has(240)
 }
 
-test "a plateau's peak ends when a wider smoothing joins it to a hill" {
-  ridge = List.filled_by(200, x => Point { position: [F64(x), 0.0] })
-  fates = [50.0, 150.0].map(x => {
-    swept = sweep(plane, ridge + [Point { position: [x, 12.0], weight: 150 }], [2.5, 10.0])
-    expect weights(swept.levels[0]) == [200, 150] and spots(swept.levels[1]) == [x]
-    swept.lives[0].fate
-  })
-
-  // At the second width the plateau has just one start, which can't be in reach of both hills.
-  expect fates.has(:unsettled)
-}
-
 test "the floor of a day with one busy spell is never a peak" (
   start: u16,
   length: u8,
@@ -127,22 +92,6 @@ test "the floor of a day with one busy spell is never a peak" (
     == found.peaks[0].members.count(member => points[member].weight > 5)
 }
 
-test "points that reach a plateau at a later width join its one peak" {
-  swept = sweep(minutes, day_with_rush(), [2.0, 2.3, 3.0, 10.0])
-  expect counts(swept) == [1, 1, 1, 1] and swept.lives.size == 1
-}
-
-test "equal points share a peak up to a width apart, and keep their own well beyond that" {
-  (width, peak_count) = each((0.4, 60), (0.8, 60), (1.0, 1), (1.9, 1))
-  found = find_peaks([Axis.wrapping(0.0, 60.0)], at(List.filled_by(60, x => F64(x))), width)
-  expect found.peaks.size == peak_count
-}
-
-test "equally high ridges stay apart if there's a dip between them" {
-  points = rows_with_hill([[0.0], [1.95]], 0.5, 1)
-  expect weights(find_peaks(plane, points, 1.0)) == [40, 40]
-}
-
 test "a broad floor that lies at a slant isn't a peak" {
   expect_only_the_hill(turned(rows_with_hill(band(8, 0.7), 0.7, 9), 0.6))
 }
@@ -151,9 +100,6 @@ test "a broad floor that lies at a slant isn't a peak" {
 test "a shoulder that lies at a slant isn't a peak" {
   expect_only_the_hill(turned(rows_with_hill(band(4, 0.6), 0.6, 20), 4.0))
 }
-
-// A number from `low` to `high`.
-fn between(low: F64, high: F64, drawn: u8) -> F64 { low + (high - low) * F64(drawn) / 255.0 }
 
 test "a floor of any breadth, at any angle, has no peak but its hill" (
   rows: u8,
@@ -193,34 +139,9 @@ test "a floor with any cross-section has peaks only at its hill" (
   expect not found.peaks.is_empty() and spots(found).all(x => x == 7.0)
 }
 
-test "a steady busy spell is one peak when the width is close to the spacing" {
-  expect find_peaks(minutes, day_with_rush(), each(1.0, 1.5, 1.9)).peaks.size == 1
-}
-
 test "hourly counts at a width of one hour have no peaks on their floor" {
   points = weighted(List.filled_by(24, hour => (F64(hour), if hour == 8 { 50 } else { 5 })))
   expect spots(find_peaks(line, points, 1.0)) == [8.0]
-}
-
-test "a plateau of points up to a width apart is one peak, and its floor is none" (
-  spacing: u8,
-  length: u8,
-) {
-  (gap, floor) = (between(0.3, 1.0, spacing), each(0, 1))
-  axes = each([Axis.straight()], [Axis.wrapping(0.0, 90.0 * gap)])
-  points = weighted(List.filled_by(90, step => {
-    (F64(step) * gap, if 30 <= step <= 30 + length % 40 { 3 } else { floor })
-  }))
-
-  for level in sweep(axes, points, [1.0, 1.2]).levels {
-    expect level.peaks.size == 1
-    expect level.peaks[0].members.count(member => points[member].weight == 3) == 1 + length % 40
-  }
-}
-
-test "the points at the rim of a slanted plateau belong to it" {
-  points = turned(rows_with_hill(band(each(4, 8), 0.7), 0.6, 1), 3.8)
-  expect weights(find_peaks(plane, points, 1.0)) == [points.size]
 }
 
 test "the floor beside a hill isn't a peak when the values are timestamps" {
@@ -228,26 +149,91 @@ test "the floor beside a hill isn't a peak when the values are timestamps" {
   expect find_peaks(line, points, 10.0).peaks.map(peak => peak.position[0]) == [1.8e15 + 104.5]
 }
 
-// A light ridge along the first axis, and a heavy one that's `gap` beside it.
-fn two_ridges(gap: F64) -> List<Point> {
-  rows_with_hill([[0.0]], 0.5, 1)
-    + rows_with_hill([[gap]], 0.5, 1).map(point => Point { ..point, weight: 200 })
+fn shift_with_busiest_minute() -> List<Point> {
+  weighted(List.filled_by(240, index => (F64(480 + index), if index == 120 { 1001 } else { 1000 })))
 }
 
-test "a weightless point across a valley doesn't take away a plateau's peak" {
-  points = two_ridges(3.6) + [Point { position: [10.0, 0.96], weight: 0 }]
-  expect weights(find_peaks(plane, points, 1.0)) == [8000, 40]
+test "a crowd whose top is just above level has a peak there" {
+  found = find_peaks(each(minutes, line), shift_with_busiest_minute(), 15.0)
+  expect found.peaks.map(peak => peak.position[0].round()) == [600.0]
 }
 
-test "weightless points don't change how the others are grouped" (seed: u32, gap: u8) {
-  var rng = random.new(seed)
-  points = each(two_ridges(between(3.4, 4.0, gap)), clumps(seed, 2, 20))
-  weightless = List.filled_by(20, _ => {
-    Point { position: [rng.float() * 20.0, rng.float() * 4.0], weight: 0 }
+test "a crowd whose top is just above level has one life" {
+  set_time_limit(120s)
+  swept = sweep(minutes, shift_with_busiest_minute(), [5.0, 10.0, 15.0, 20.0, 30.0])
+  expect counts(swept) == [1, 1, 1, 1, 1]
+  expect swept.lives.map(life => life.fate) == [:survived]
+}
+
+// The density of counts in bins along a line, worked out the plain way at every sixteenth of a
+// width.
+data Profile { gap: F64, densities: List<F64> }
+
+fn profile_of(points: [Point], width: F64) -> Profile {
+  gap = width / 16.0
+  densities = List.filled_by(nearest_whole(F64(points.size) / gap) + 1, index => {
+    math.sum_of(points, point => {
+      d = (point.position[0] - F64(index) * gap) / width
+      if d.abs() < 4.0 { F64(point.weight) * (1.0 - d * d / 16.0).powi(9) } else { 0.0 }
+    })
   })
 
-  with_them = members(find_peaks(plane, points + weightless, 1.0))
-    .map(group => group.filter(member => member < points.size))
-    .filter(group => not group.is_empty())
-  expect with_them.sorted() == members(find_peaks(plane, points, 1.0)).sorted()
+  Profile { gap, densities }
+}
+
+fn nearest_whole(x: F64) -> Int { x.round().to_int() else panic("it's a small number") }
+
+// The first and last index that can be reached from `start` without going below the floor.
+fn Profile.around(self, start: Int, floor: F64) -> (Int, Int) {
+  var first = start, last = start
+  while first > 0 and @densities[first - 1] >= floor { first -= 1 }
+  while last + 1 < @densities.size and @densities[last + 1] >= floor { last += 1 }
+  (first, last)
+}
+
+// NOTES.md's level ground is within 2e-5 of a top either way, so this looks a little beyond 4e-5.
+test "every top that leads nowhere higher has a peak" (seed: u32) {
+  set_time_limit(120s)
+  var rng = random.new(seed)
+  (width, base) = (1.0 + rng.float() * 3.0, 3000 + rng.below(9000))
+  side = nearest_whole(width * 7.0) + rng.below(8)
+  points = each(runs_of([(side, base), (1, base + 1), (side, base)]), nearly_level(edit rng))
+  peaks = find_peaks(line, points, width).peaks
+  profile = profile_of(points, width)
+  for index, density in profile.densities {
+    (first, last) = profile.around(index, density * (1.0 - 4.5e-5))
+    if profile.densities[first..=last].any(other => other > density) { continue }
+    expect peaks.any(peak => first - 1 <= nearest_whole(peak.position[0] / profile.gap) <= last + 1)
+  }
+}
+
+test "the quietest hour of the night isn't a peak" {
+  found = find_peaks(hours, runs_of([(7, 1), (17, each(2, 10))]), 1.0)
+  expect found.peaks.size == 1 and 7.0 <= found.peaks[0].position[0] <= 23.0
+}
+
+test "the middle of a shallow valley isn't a peak" {
+  places = spots(find_peaks(line, runs_of([(10, 11), (9, 10), (10, 11)]), 1.5)).sorted()
+  expect places.size == 2 and places[0] < 10.0 and places[1] > 18.0
+}
+
+test "the steps on a slope aren't peaks" {
+  places = spots(find_peaks(line, runs_of([(10, 57), (9, 58), (9, 59), (20, 60)]), 1.5))
+  expect places.size == 1 and places[0] > 28.0
+}
+
+// The short runs here are level for so little of a width that only their ripple shows.
+test "no peak leads higher without a dip" (seed: u32) {
+  set_time_limit(120s)
+  var rng = random.new(seed)
+  width = [1.0, 1.04, 1.5, 1.0 + rng.float()][rng.below(4)]
+  (length, low) = (nearest_whole(width * 6.5) + rng.below(3), 1 + rng.below(60))
+  step = runs_of([(10, low + rng.below(3) - 1), (length, low), (10, low + 1 + rng.below(9))])
+  points = each(step, nearly_level(edit rng))
+  profile = profile_of(points, width)
+  for peak in find_peaks(line, points, width).peaks {
+    start = nearest_whole(peak.position[0] / profile.gap)
+    (first, last) = profile.around(start, peak.density * (1.0 - 1.8e-5))
+    expect profile.densities[first..=last].all(other => other < peak.density * (1.0 + 2.2e-5))
+  }
 }
