@@ -45,8 +45,6 @@
     rest. Of those that are equally near, as on a ring, it's the furthest from all the points' center
     of weight.
   - A place that's over a width from the middle has to be denser by 1 part in 200,000, or it ties.
-- Equal, evenly spaced points are level if they're up to a width apart. Any further, and their
-  density ripples, which gives up to a peak for each, on them or between them.
 - On a straight axis, a peak is never outside the range of the points.
 - Equally heavy peaks come in an order that depends on their positions, and not on the input's order.
 - A point of weight 0 with no weight in reach is unsettled. One that reaches a top that no point with
@@ -63,9 +61,3 @@
   then the rest.
 - A call fails with `out_of_scale` if a value is over 1e300 widths from 0, if a wrapping axis is over
   1e12 widths around or under 1e-300, or if a unit times the width overflows or underflows.
-- Values far from 0, such as timestamps, group as they would near it. But if one axis's values span
-  over about 1e12 widths, rounding can give false peaks among those that are furthest from 0.
-- Distance on a wrapping axis is the chord across its circle. That's within 3% of the way around for
-  values up to an eighth of a turn apart, and 64% of it for opposite ones.
-- The greatest distance is compared, with no tolerance, with the distance to the position that's
-  reported for the peak. On a wrapping axis that's the chord too.

@@ -289,7 +289,7 @@ test "new bars give what they'd have given from the start" (
   }
 }
 
-test "the bars leave the twelve stops and the one rush of README.md's noisy data" {
+test "the bars leave the twelve stops and the one rush of noisy data" {
   set_time_limit(120s)
   var rng = random.new(1)
   fixes = twelve_stops(edit rng)

@@ -50,7 +50,7 @@ pub fn noisy(seed: u32) -> List<Point> {
 
 pub const some_widths: List<F64> = [0.2, 0.4, 0.8, 1.6, 3.2, 6.4]
 
-// README.md's GPS fixes, in meters. The first 1080 are at the stops, and the rest are strays.
+// These are GPS fixes, in meters. The first 1080 are at the stops, and the rest are strays.
 pub fn twelve_stops(edit rng: random.Rng) -> List<Point> {
   List.filled_by(1200, index => {
     if index >= 1080 {

@@ -249,6 +249,10 @@ test "the strays of README.md's road are left out" {
   expect weights(find_peaks(line, fixes, 60.0)) == [5, 4]
   found = find_peaks(line, fixes, 60.0, up_to(75.0))
   expect weights(found) == [4, 3] and found.unsettled == [3, 4]
+
+  options = Options { ..up_to(75.0), bars: Bars { least_weight: 2 } }
+  barred = find_peaks(line, fixes + at([2000.0]), 60.0, options)
+  expect weights(barred) == [4, 3] and barred.unsettled == [3, 4, 9]
 }
 
 test "twelve stops keep every true fix, and lose their far strays" {
