@@ -61,7 +61,7 @@ pub fn link_each(terrain: Terrain, tops: [Top], others: [Top]) -> List<Size?> {
   claim result.size == tops.size and are_below(result, others.size)
 
   nearby = grid_of(others, terrain.dimensions)
-  parallel.map(tops, top => nearest_linked(terrain, top, others, nearby))
+  parallel.filled_by(tops.size, index => nearest_linked(terrain, tops[index], others, nearby))
 }
 
 // `nearby` is a grid of the others.
