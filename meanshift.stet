@@ -219,8 +219,10 @@ fn record(take found: List<Grouping>, bars: Bars) -> Sweep fails Problem {
   spec all = found
   var levels = List<Grouping>(), lives = List<Life>()
   for index, unsifted in take found {
-    // The levels so far are sifted, and the lives are true of them.
+    // The levels so far are sifted.
     invariant are_sifted_from(levels, all[..index], bars)
+
+    // The lives are true of those levels.
     invariant history.are_true_lives(lives, levels)
 
     var level = grouping.sift(unsifted, bars)

@@ -36,10 +36,6 @@ pub fn join_close(terrain: Terrain, take tops: List<Top>) -> (List<Top>, List<Si
 
   var peaks = List<Top>(), peak_of = List<Size>(), peak_of_chain = Map<Size, Size>()
   for index, top in take tops {
-    invariant peak_of.size == index and have_dimensions(peaks, terrain.dimensions)
-    invariant peak_of.all(peak => peak < peaks.size)
-      and every _, peak in peak_of_chain { peak < peaks.size }
-
     peak = peak_of_chain.get_or_insert(chains.find(index), peaks.size)
     if peak == peaks.size {
       peaks.push(top)

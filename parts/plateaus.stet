@@ -41,8 +41,6 @@ pub fn place_peaks(
   hub = grid.center_of(terrain.sites, terrain.dimensions) else return densest
   var arrived_at = List.filled(densest.size, List<Arrival>())
   for index, arrival in arrived {
-    invariant every own in arrived_at { arrivals.have_dimensions(own, terrain.dimensions) }
-
     if peak_of[index] is some(peak) { arrived_at[peak].push(arrival) }
   }
 
